@@ -4,6 +4,10 @@ pub type Kind = rack | chute | turntable
 pub type Capacity = Int where 2 <= it <= 4
 pub data Part { kind: Kind, capacity: Capacity }
 
+pub fn rack(capacity: Capacity) -> Part { Part { kind: :rack, capacity } }
+pub fn chute(capacity: Capacity) -> Part { Part { kind: :chute, capacity } }
+pub fn turntable(capacity: Capacity) -> Part { Part { kind: :turntable, capacity } }
+
 // The places for a part. The left and right bays each have a door, and the middle one has none.
 pub type Bay = left | middle | right
 
@@ -53,6 +57,17 @@ claim every mechanism: Mechanism, bay: Bay {
 
 pub data Blueprint { mechanism: Mechanism, left: Part, right: Part, middle: Part? = none }
   where (middle is not none) == mechanism.has_middle
+
+pub fn Blueprint.new(
+  mechanism: Mechanism,
+  left: Part,
+  right: Part,
+  middle: Part? = none,
+) -> Blueprint {
+  require (middle is not none) == mechanism.has_middle
+
+  Blueprint { mechanism, left, right, middle }
+}
 
 pub fn Blueprint.part(self, bay: Bay) -> Part? {
   match bay {

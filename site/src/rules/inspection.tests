@@ -1,4 +1,4 @@
-import ./helpers { built, chute, rack }
+import ./blueprint { chute, rack }
 import ./kit { full_kit }
 
 test "no two of the 2,430 ovens go through the trials in the same way" {
@@ -22,7 +22,7 @@ test "the true oven has no counterexample" (truth: Blueprint) {
 }
 
 test "a counterexample has no needless moves" {
-  truth = built(:flap, rack(3), chute(2))
-  expect counterexample(truth, built(:flap, chute(3), chute(2))) == spell("LLP")
-  expect counterexample(truth, built(:flap, rack(3), chute(4))) == spell("RRR")
+  truth = Blueprint(:flap, rack(3), chute(2))
+  expect counterexample(truth, Blueprint(:flap, chute(3), chute(2))) == spell("LLP")
+  expect counterexample(truth, Blueprint(:flap, rack(3), chute(4))) == spell("RRR")
 }

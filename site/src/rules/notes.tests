@@ -1,18 +1,18 @@
-import ./helpers { built, chute, rack }
+import ./blueprint { chute, rack }
 import ./oven { spell }
 
-const hidden = built(:flap, rack(2), chute(3))
+const hidden = Blueprint(:flap, rack(2), chute(3))
 
 test "a model is faulted at the first note that it gets wrong" {
   notes = observe(hidden, spell("LLL PP"))
-  expect first_disagreement(built(:flap, rack(3), chute(3)), notes)
+  expect first_disagreement(Blueprint(:flap, rack(3), chute(3)), notes)
     == Disagreement { index: 2, predicted: :loaded(2) }
-  expect first_disagreement(built(:flap, chute(2), chute(3)), notes)
+  expect first_disagreement(Blueprint(:flap, chute(2), chute(3)), notes)
     == Disagreement { index: 3, predicted: :pulled(0, 2) }
 }
 
 test "a wrong model fits until some batch shows it up" {
-  model = built(:flap, rack(2), rack(3))
+  model = Blueprint(:flap, rack(2), rack(3))
   left_only = observe(hidden, spell("LL PP"))
   expect fits(model, []) and fits(model, [left_only])
   expect not fits(model, [left_only, observe(hidden, spell("RR VP"))])

@@ -1,7 +1,7 @@
-import ./helpers { built, chute, rack }
+import ./blueprint { chute, rack }
 import ./oven { spell }
 
-const two_bays = built(:flap, rack(3), chute(2))
+const two_bays = Blueprint(:flap, rack(3), chute(2))
 
 // Loaf 1 has to come out first, after exactly three moves inside, and then loaf 0.
 fn fussy_order() -> Order {

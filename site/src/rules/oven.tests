@@ -1,41 +1,43 @@
-import ./helpers { built, chute, rack, turntable }
+import ./blueprint { chute, rack, turntable }
 
 fn order_out(blueprint: Blueprint, letters: Str) -> List<Mark> {
   replay(blueprint, 26, spell(letters)).out
 }
 
 test "the flap opens the exit to the left bay first, and the lever swings it" {
-  blueprint = built(:flap, rack(3), chute(3))
+  blueprint = Blueprint(:flap, rack(3), chute(3))
   expect order_out(blueprint, "LLRR PPP") == [1, 0]
   expect order_out(blueprint, "LLRR P V PP V P") == [1, 2, 3, 0]
 }
 
 test "a paddle pushes one loaf across to the bay that has the exit" {
-  expect order_out(built(:left_paddle, rack(3), chute(3)), "LLR P V PP") == [2, 1]
-  expect order_out(built(:right_paddle, rack(3), chute(3)), "LRR VV PPP") == [2, 1, 0]
+  expect order_out(Blueprint(:left_paddle, rack(3), chute(3)), "LLR P V PP") == [2, 1]
+  expect order_out(Blueprint(:right_paddle, rack(3), chute(3)), "LRR VV PPP") == [2, 1, 0]
 }
 
 test "loaves that drop through a trapdoor leave before those in the other bay" {
-  expect order_out(built(:left_trapdoor, chute(3), chute(3), rack(3)), "RLL VV PPP") == [2, 1, 0]
-  expect order_out(built(:right_trapdoor, rack(3), chute(3), chute(3)), "LLR P V PP") == [1, 2, 0]
+  expect order_out(Blueprint(:left_trapdoor, chute(3), chute(3), rack(3)), "RLL VV PPP")
+    == [2, 1, 0]
+  expect order_out(Blueprint(:right_trapdoor, rack(3), chute(3), chute(3)), "LLR P V PP")
+    == [1, 2, 0]
 }
 
 test "the rocker drops a loaf from each side in turn, even if one side is empty" {
-  blueprint = built(:rocker, rack(3), chute(3), chute(4))
+  blueprint = Blueprint(:rocker, rack(3), chute(3), chute(4))
   expect order_out(blueprint, "LLRR P VVVV PPPP") == [1, 2, 0, 3]
   expect order_out(blueprint, "R VP").is_empty()
   expect order_out(blueprint, "R VVP") == [0]
 }
 
 test "a turntable turns after every move, wherever that was made" {
-  blueprint = built(:flap, turntable(4), rack(2))
+  blueprint = Blueprint(:flap, turntable(4), rack(2))
   expect order_out(blueprint, "LL P") == [1]
   expect order_out(blueprint, "LL R P") == [0]
   expect replay(blueprint, 26, spell("LLLL")).left.loaves == [2, 1, 3, 0]
 }
 
 test "refusals, jams and empty pulls take no time" {
-  var oven = replay(built(:left_paddle, turntable(2), rack(2)), 5, spell("RRLL"))
+  var oven = replay(Blueprint(:left_paddle, turntable(2), rack(2)), 5, spell("RRLL"))
   expect oven.play(:load_left) == :refused(4)
   expect oven.play(:lever) == :jammed
   expect oven.play(:pull) == :pulled(1, 3)

@@ -1,5 +1,4 @@
-import ./blueprint { Blueprint }
-import ./helpers { built, chute, rack }
+import ./blueprint { Blueprint, chute, rack }
 import ./order { Order }
 import ./oven { replay, spell }
 
@@ -26,7 +25,7 @@ test "the solver's way works, and no shorter one does" (
 }
 
 test "the solver goes on from the middle of a delivery, or says that it can't" {
-  blueprint = built(:flap, rack(3), chute(3))
+  blueprint = Blueprint(:flap, rack(3), chute(3))
   wishes = [Wish { mark: 1 }, Wish { mark: 0, brownness: 3 }]
   expect shortest_way(replay(blueprint, 2, spell("L")), wishes) == spell("LPP")
   expect shortest_way(replay(blueprint, 2, spell("LLPP")), wishes) == spell("")
