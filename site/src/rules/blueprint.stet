@@ -21,6 +21,8 @@ pub table Mechanism | has_middle: Bool {
   rocker            | true
 }
 
+pub fn Mechanism.has_bay(self, bay: Bay) -> Bool { bay != :middle or @has_middle }
+
 // The way that the lever sends a loaf from one bay to another.
 pub data Shunt { from: Bay, to: Bay }
 
@@ -48,7 +50,7 @@ pub table outlet(mechanism: Mechanism, is_swung: Bool, is_middle_empty: Bool) ->
 
 // No mechanism has a bay that a loaf can enter and never leave.
 claim every mechanism: Mechanism, bay: Bay {
-  if bay != :middle or mechanism.has_middle {
+  if mechanism.has_bay(bay) {
     any is_swung: Bool {
       outlet(mechanism, is_swung, bay != :middle) == bay or shunt(mechanism, is_swung)?.from == bay
     }

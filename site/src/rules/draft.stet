@@ -1,0 +1,56 @@
+// The player's model while it's being assembled, when some bays may still be bare.
+import ./blueprint { Bay, Blueprint, Capacity, Kind, Mechanism, Part }
+
+pub data Choice { kind: Kind? = none, capacity: Capacity = 2 }
+
+// The middle choice is kept even when the mechanism has no middle bay, in case it comes back.
+pub data Draft {
+  mechanism: Mechanism = :flap,
+  left: Choice = Choice {},
+  middle: Choice = Choice {},
+  right: Choice = Choice {},
+}
+
+pub fn Draft.choice(self, bay: Bay) -> edit Choice {
+  match bay {
+    :left => @left
+    :middle => @middle
+    :right => @right
+  }
+}
+
+pub fn Draft.part(self, bay: Bay) -> Part? {
+  if not @mechanism.has_bay(bay) { return none }
+  Part { kind: try @choice(bay).kind, capacity: @choice(bay).capacity }
+}
+
+// Returns none until every bay has a part.
+pub fn Draft.blueprint(self) -> Blueprint? {
+  middle = @part(:middle)
+  if @mechanism.has_middle and middle is none { return none }
+  Blueprint(@mechanism, try @part(:left), try @part(:right), middle: middle)
+}
+
+pub type Correction = mechanism(Mechanism) | part(bay: Bay, part: Part)
+
+// Puts right the first thing that's wrong or missing. Returns none if nothing is.
+pub fn Draft.correct(edit self, truth: Blueprint) -> Correction? {
+  claim (result is none) == (old @blueprint() == truth)
+
+  if @mechanism != truth.mechanism {
+    @mechanism = truth.mechanism
+    return :mechanism(truth.mechanism)
+  }
+
+  bay = try [Bay.left, :right, :middle].first_where(bay => @part(bay) != truth.part(bay))
+  part = truth.part(bay) else panic("the same mechanism has the same bays")
+  edit choice = @choice(bay)
+  choice = Choice { kind: part.kind, capacity: part.capacity }
+  :part(bay, part)
+}
+
+test "four corrections turn any draft into the true oven" (start: Draft, truth: Blueprint) {
+  var draft = start
+  for _ in 0..4 { _ = draft.correct(truth) }
+  expect draft.blueprint() == truth
+}

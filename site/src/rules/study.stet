@@ -1,0 +1,55 @@
+// The first half of a puzzle, in which the player works out what's behind the wall.
+import ./blueprint { Blueprint }
+import ./draft { Correction, Draft }
+import ./inspection
+import ./notes { Note, fits, observe }
+import ./oven { Move }
+
+// Only the moves are kept. What came of them is always worked out again from the oven's rules.
+pub data Batch { moves: List<Move> = [], is_bakers: Bool = false }
+
+pub data Study {
+  finished: List<Batch> = [],
+  current: Batch = Batch {},
+  draft: Draft = Draft {},
+  is_matched: Bool = false,
+  had_help: Bool = false,
+}
+
+pub fn Study.batches(self) -> List<Batch> { @finished + [@current] }
+
+pub fn Study.notes(self, truth: Blueprint) -> List<List<Note>> {
+  @batches().map(batch => observe(truth, batch.moves))
+}
+
+// Rakes out the oven, so that the next move finds it as it was at first.
+pub fn Study.start_batch(edit self) {
+  ended = replace(edit @current, Batch {})
+  if not ended.moves.is_empty() { @finished.push(ended) }
+}
+
+pub type Verdict = not_ready | matched | shown_up
+
+// The baker only looks at a whole model that fits the notes, so a slip of the hand costs nothing.
+pub fn Study.submit(edit self, truth: Blueprint) -> Verdict {
+  claim (result == :matched) == (old @draft.blueprint() == truth)
+  claim @is_matched == (old @is_matched or result == :matched)
+
+  model = @draft.blueprint() else return :not_ready
+  if model == truth {
+    @is_matched = true
+    return :matched
+  }
+
+  if not fits(model, @notes(truth)) { return :not_ready }
+  moves = inspection.counterexample(truth, model) else panic("the trials tell all ovens apart")
+  @start_batch()
+  @current = Batch { moves, is_bakers: true }
+  @had_help = true
+  :shown_up
+}
+
+pub fn Study.ask_for_part(edit self, truth: Blueprint) -> Correction? {
+  @had_help = true
+  @draft.correct(truth)
+}
