@@ -1,0 +1,32 @@
+// The real oven, with a button for each move and a line on what just happened.
+import icons { Icon }
+import ./game
+import ./picture/bakehouse { Bakehouse }
+import ./rules/oven { Move }
+import ./words
+
+pub view MoveIcon(move: Move) {
+  match move {
+    :load_left => <Icon name={icons.arrow_left}/>
+    :load_right => <Icon name={icons.arrow_right}/>
+    :lever => <Icon name={icons.arrow_up}/>
+    :pull => <Icon name={icons.arrow_down}/>
+  }
+}
+
+pub view OvenPanel() {
+  <section class="oven-panel" aria-label="The bakehouse">
+    <Bakehouse scene={game.scene} on.play={game.play(value)}/>
+    <p class="report" role="status">
+      match game.scene.latest {
+        some(step) => "{words.report(step.move, step.outcome)}"
+        none => "The oven is hot and empty. Push a loaf in at either door."
+      }
+    </p>
+    <div class="moves">
+      for move in Move.all {
+        <button on.click={game.play(move)}><MoveIcon move={move}/>{words.move_name(move)}</button>
+      }
+    </div>
+  </section>
+}

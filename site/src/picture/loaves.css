@@ -1,0 +1,34 @@
+.crust { stroke: #4a2408; stroke-opacity: 0.55; stroke-width: 1.2; }
+.shade { fill: #4a2408; opacity: 0.2; }
+.scores { fill: none; stroke: #fff6df; stroke-opacity: 0.6; stroke-width: 2; stroke-linecap: round; }
+
+text { font: 700 18px var(--font-heading); text-anchor: middle; fill: #301604; }
+.dark-crust text { fill: #fff6df; }
+.brownness { font: 700 15px var(--font-sans); fill: #ffe9c2; }
+
+.badge-of-loaf { display: inline-block; flex: none; width: 2.1em; vertical-align: middle; }
+
+.flight { pointer-events: none; }
+.vanishes { opacity: 0; }
+
+@media (prefers-reduced-motion: no-preference) {
+  .route { animation: travel var(--move-time) ease-in-out; }
+  .appears { animation: appear var(--move-time); }
+  .vanishes { animation: vanish var(--move-time); }
+}
+
+@keyframes travel {
+  0% { translate: var(--start); animation-timing-function: ease-in; }
+  38% { translate: var(--first); animation-timing-function: linear; }
+  62% { translate: var(--second); animation-timing-function: ease-out; }
+}
+
+@keyframes appear {
+  0%, 15% { opacity: 0; }
+  40% { opacity: 1; }
+}
+
+@keyframes vanish {
+  0%, 50% { opacity: 1; }
+  75% { opacity: 0; }
+}
