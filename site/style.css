@@ -40,3 +40,5 @@ h2, h3 { font-family: var(--font-heading); }
   grid-template-columns: minmax(0, 1.38fr) minmax(15rem, 0.6fr) minmax(24rem, 1fr);
   gap: 1.25rem;
 }
+
+.paper { border-radius: 4px; background: var(--paper); color: var(--ink); box-shadow: 0 8px 24px #0008; }

@@ -1,5 +1,6 @@
 // Behind the Oven Door, a game of working out what's inside an oven from what comes out of it.
 import ./game
+import ./notebook { Notebook }
 import ./oven_panel { OvenPanel }
 
 view Page() {
@@ -10,7 +11,10 @@ view Page() {
         <h2>{game.puzzle.name}</h2>
         <p>{game.puzzle.story}</p>
       </hgroup>
-      <div class="study"><OvenPanel/></div>
+      <div class="study">
+        <OvenPanel/>
+        <Notebook/>
+      </div>
     </main>
   </div>
 }

@@ -2,7 +2,7 @@
 import json { Json }
 import storage
 import ./picture/flights { Scene }
-import ./rules/notes { batch_size }
+import ./rules/notes { batch_size, fits }
 import ./rules/oven { Move, Oven }
 import ./rules/progress { Progress }
 import ./rules/puzzles { OvenNumber }
@@ -18,8 +18,18 @@ pub live puzzle = puzzles.puzzle(number)
 live saved = @store.value.ovens.get(number) else Progress {}
 pub live study = @saved.study
 
+pub live batch_notes = @study.notes(@puzzle.blueprint)
+
+// The suspects are all the ovens that the kit can build.
+pub live suspects = @puzzle.kit.blueprints()
+pub live suspect_count = @suspects.count(suspect => fits(suspect, @batch_notes))
+
 pub live scene = Scene(Oven(@puzzle.blueprint, batch_size), @study.current.moves)
 
-pub fn play(move: Move) {
-  @store.change(it => it.ovens.get_or_insert(number, Progress {}).study.current.moves.push(move))
+fn change<R: Owned>(make_change: pure fn(edit Progress) -> R) -> R {
+  @store.change(it => make_change(edit it.ovens.get_or_insert(number, Progress {})))
 }
+
+pub fn play(move: Move) { change(it => it.study.current.moves.push(move)) }
+
+pub fn start_batch() { change(it => it.study.start_batch()) }

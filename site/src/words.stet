@@ -26,3 +26,16 @@ pub fn report(move: Move, outcome: Outcome) -> Text {
     :no_dough => "There's no dough left to load."
   }
 }
+
+// The notebook's shorter version, which follows a picture of the loaf if there is one.
+pub fn jotting(move: Move, outcome: Outcome) -> Text {
+  match outcome {
+    :loaded(_) => "in, {side(move)}"
+    :swung => "lever"
+    :pulled(_, brownness) => "out, brown {brownness}"
+    :refused(_) => "refused, {side(move)}"
+    :jammed => "lever jammed"
+    :nothing_came => "nothing came out"
+    :no_dough => "no dough left"
+  }
+}

@@ -1,0 +1,95 @@
+// The notebook, which records every attempt, and counts the ovens that could have behaved so.
+import icons { Icon }
+import ./game
+import ./oven_panel { MoveIcon }
+import ./picture/loaves { LoafBadge }
+import ./rules/notes { Note }
+import ./words
+
+pub view Notebook() {
+  live note_count = game.batch_notes.sum(batch => batch.size)
+
+  task turn_to_latest {
+    restart on @note_count, game.batch_notes.size
+
+    await next_draw()
+    Window.scroll("pages", 0, 1_000_000)
+  }
+
+  <section class="notebook paper light" aria-label="Notebook">
+    <header>
+      <h3>"Notebook"</h3>
+      <button
+        class="small"
+        disabled={game.study.current.moves.is_empty()}
+        on.click={game.start_batch()}
+      >
+        <Icon name={icons.rotate_ccw}/>
+        "New batch"
+      </button>
+    </header>
+    <div class="pages" id="pages">
+      for batch in 0..game.batch_notes.size { <BatchNotes batch={batch}/> }
+    </div>
+    <Suspects/>
+  </section>
+}
+
+view BatchNotes(batch: Int) {
+  written = game.batch_notes.get(batch) else return
+
+  <h4>"Batch {batch + 1}"</h4>
+  if written.is_empty() {
+    <p class="blank">
+      "Each move is written down here. A loaf gets one shade browner for every move that it spends inside."
+    </p>
+  }
+  <ol>
+    for index, note in written key index {
+      <li><Line note={note} number={notes.move_number(written, index)}/></li>
+    }
+  </ol>
+  if batch + 1 < game.batch_notes.size {
+    left_over = notes.left_inside(written).map(mark => words.letter(mark))
+    if not left_over.is_empty() { <p class="raked">"Raked out: {left_over.join(", ")}"</p> }
+  }
+}
+
+view Line(note: Note, number: Int?) {
+  <div class="line" class.no-move={number is none} class.pulled={note.outcome is :pulled(_, _)}>
+    <span class="move-number">
+      if number is some(counted) { "{counted}" } else { "–" }
+    </span>
+    <MoveIcon move={note.move}/>
+    match note.outcome {
+      :loaded(mark) | :refused(mark) => <LoafBadge mark={mark} brownness={0}/>
+      :pulled(mark, brownness) => <LoafBadge mark={mark} brownness={brownness}/>
+      else => {}
+    }
+    <span class="jotting">{words.jotting(note.move, note.outcome)}</span>
+  </div>
+}
+
+view Suspects() {
+  live (left, total) = (game.suspect_count, game.suspects.size)
+
+  // Each good experiment divides the count, so the bar follows its logarithm.
+  live narrowed = 1.0 - F64(@left).ln() / F64(@total).ln()
+
+  <footer>
+    <p class="suspects">
+      if @left == 1 {
+        <strong>"Only one"</strong>
+        " of {@total.with_commas()} ovens fits your notes."
+      } else {
+        <strong>{@left.with_commas()}</strong>
+        " of {@total.with_commas()} ovens fit your notes."
+      }
+    </p>
+    <progress
+      aria-label="How far the ovens are narrowed down"
+      max="100"
+      value={(@narrowed * 100.0).round()}
+    ></progress>
+  </footer>
+}

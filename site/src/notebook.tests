@@ -1,0 +1,43 @@
+import test_tabs { css, open_tab }
+import ./helpers { play }
+
+with test_tabs
+
+test "the notebook numbers the moves, but not the attempts that came to nothing" {
+  tab = open_tab("/")
+  play(tab, "P RRR V P")
+  expect tab.texts(css(".notebook .move-number")) == ["–", "1", "2", "–", "3", "4"]
+  expect tab.texts(css(".notebook .loaf")) == ["A", "B", "C", "A"]
+  expect tab.texts(css(".jotting"))
+    == ["nothing came out", "in, right", "in, right", "refused, right", "lever", "out, brown 3"]
+}
+
+test "each discovery halves the sixteen ovens that the first one could be" {
+  tab = open_tab("/")
+  for (letters, expected) in [
+    ("LL", "16 of 16 ovens fit your notes."),
+    ("L", "8 of 16 ovens fit your notes."),
+    ("P", "4 of 16 ovens fit your notes."),
+    ("RRR", "2 of 16 ovens fit your notes."),
+    ("VP", "Only one of 16 ovens fits your notes."),
+  ] {
+    play(tab, letters)
+    expect tab.texts(css(".suspects")) == [expected]
+  }
+
+  expect tab.attribute(css("progress"), "value") == "100"
+}
+
+test "a new batch accounts for the loaves left inside, and keeps what was learned" {
+  tab = open_tab("/")
+  expect tab.is_disabled("New batch")
+  play(tab, "LLL P V")
+  tab.click("New batch")
+  expect tab.texts(css(".raked")) == ["Raked out: A, B"]
+  expect tab.texts(css(".slate .tally")) == ["nothing"]
+  play(tab, "L P")
+  tab.reload()
+  expect tab.texts(css(".notebook h4")) == ["Batch 1", "Batch 2"]
+  expect tab.texts(css(".jotting")).last() == "out, brown 1"
+  expect tab.texts(css(".suspects strong")) == ["4"]
+}
