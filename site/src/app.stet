@@ -1,7 +1,9 @@
 // Behind the Oven Door, a game of working out what's inside an oven from what comes out of it.
+import widgets/tooltips
 import ./game
 import ./notebook { Notebook }
 import ./oven_panel { OvenPanel }
+import ./workbench { Workbench }
 
 view Page() {
   <div class="bakery dark">
@@ -14,7 +16,9 @@ view Page() {
       <div class="study">
         <OvenPanel/>
         <Notebook/>
+        <Workbench/>
       </div>
     </main>
+    <tooltips.Tooltips/>
   </div>
 }

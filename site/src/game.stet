@@ -2,6 +2,7 @@
 import json { Json }
 import storage
 import ./picture/flights { Scene }
+import ./rules/blueprint { Bay, Capacity, Kind, Mechanism }
 import ./rules/notes { batch_size, fits }
 import ./rules/oven { Move, Oven }
 import ./rules/progress { Progress }
@@ -33,3 +34,11 @@ fn change<R: Owned>(make_change: pure fn(edit Progress) -> R) -> R {
 pub fn play(move: Move) { change(it => it.study.current.moves.push(move)) }
 
 pub fn start_batch() { change(it => it.study.start_batch()) }
+
+pub fn choose_mechanism(mechanism: Mechanism) { change(it => it.study.draft.mechanism = mechanism) }
+
+pub fn choose_kind(bay: Bay, kind: Kind) { change(it => it.study.draft.choice(bay).kind = kind) }
+
+pub fn choose_capacity(bay: Bay, capacity: Capacity) {
+  change(it => it.study.draft.choice(bay).capacity = capacity)
+}

@@ -8,3 +8,9 @@ pub fn play(tab: BrowserTab, letters: Str) {
 }
 
 pub fn report(tab: BrowserTab) -> Text { tab.texts(css(".report")).join("") }
+
+// Puts a part in one bay of the model.
+pub fn fit(tab: BrowserTab, bay: Str, kind: Str, capacity: Int) {
+  tab.click("{bay} {kind}")
+  tab.click("{bay} holds {capacity}")
+}

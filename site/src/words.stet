@@ -1,6 +1,8 @@
 // What the page calls things.
+import ./rules/blueprint { Bay, Kind, Mechanism, Part }
 import ./rules/compartment { Mark }
-import ./rules/oven { Move, Outcome }
+import ./rules/draft { Draft }
+import ./rules/oven { Move, Outcome, Oven }
 
 pub fn letter(mark: Mark) -> Text { "{Char(u8(Int('A') + mark))}" }
 
@@ -38,4 +40,59 @@ pub fn jotting(move: Move, outcome: Outcome) -> Text {
     :nothing_came => "nothing came out"
     :no_dough => "no dough left"
   }
+}
+
+pub table bay_name(bay: Bay) -> Str {
+  :left   => "Left"
+  :middle => "Middle"
+  :right  => "Right"
+}
+
+pub table kind_name(kind: Kind) -> Str {
+  :rack      => "Rack"
+  :chute     => "Chute"
+  :turntable => "Turntable"
+}
+
+pub table explain_kind(kind: Kind) -> Str {
+  :rack      => "A dead end. It returns its newest loaf."
+  :chute     => "A slide. It returns its oldest loaf."
+  :turntable => "Loaves join at the back and leave from the front. After every move, the front one goes round to the back."
+}
+
+pub table mechanism_name(mechanism: Mechanism) -> Str {
+  :flap           => "Flap"
+  :left_paddle    => "Left paddle"
+  :right_paddle   => "Right paddle"
+  :left_trapdoor  => "Left trapdoor"
+  :right_trapdoor => "Right trapdoor"
+  :rocker         => "Rocker"
+}
+
+pub table explain_mechanism(mechanism: Mechanism) -> Str {
+  :flap           => "The exit starts open to the left. The lever swings it from one side to the other."
+  :left_paddle    => "The lever pushes a loaf from the left to the right. The exit takes from the right."
+  :right_paddle   => "The lever pushes a loaf from the right to the left. The exit takes from the left."
+  :left_trapdoor  => "The lever drops a loaf from the left to the middle. The exit empties the middle, then the right."
+  :right_trapdoor => "The lever drops a loaf from the right to the middle. The exit empties the middle, then the left."
+  :rocker         => "The lever drops a loaf to the middle from each side in turn, left first. The exit takes from the middle."
+}
+
+pub fn part_name(part: Part) -> Text { "a {part.kind.name} that holds {part.capacity}" }
+
+// The inside of an oven, for someone who can't see its picture.
+pub fn describe(draft: Draft, running: Oven?) -> Text {
+  var text = "{mechanism_name(draft.mechanism)}."
+  for bay in Bay.all {
+    if not draft.mechanism.has_bay(bay) { continue }
+    text.add(" {bay_name(bay)}: {draft.part(bay).map(part => part_name(part)) else "no part yet"}")
+    if running is some(working) and working.compartment(bay).next() is some(next) {
+      held = working.compartment(bay).loaves.map(mark => letter(mark))
+      text.add(", with {held.join(" ")}, and {letter(next)} next")
+    }
+
+    text.add(".")
+  }
+
+  text
 }

@@ -1,0 +1,46 @@
+.workbench {
+  display: flex;
+  flex-direction: column;
+  gap: 0.4rem;
+  padding: 0.7rem 0.9rem 0.9rem;
+  border-radius: 4px;
+  background:
+    linear-gradient(#ffffff0a 1px, transparent 0) 0 0 / 20px 20px,
+    linear-gradient(90deg, #ffffff0a 1px, transparent 0) 0 0 / 20px 20px,
+    #1c3d5e;
+  color: #e6f0fb;
+  box-shadow: 0 8px 24px #0008;
+}
+
+header { display: flex; align-items: baseline; justify-content: space-between; gap: 0.5rem; }
+h3 { margin: 0; font-size: 1.15rem; }
+
+.chooser { display: flex; align-items: baseline; gap: 0.4rem; font-size: 0.85rem; }
+.name { flex: none; width: 3rem; font-weight: 700; }
+.holds { color: #b4cfea; }
+
+.options { display: flex; flex: 1; gap: 3px; }
+.capacities { flex: none; }
+.mechanisms { display: grid; grid-template-columns: repeat(3, 1fr); }
+
+.options button {
+  flex: 1;
+  min-width: 1.85rem;
+  height: auto;
+  min-height: 1.85rem;
+  padding: 0 0.3rem;
+  border: 1px solid #6f9bc6;
+  border-radius: 4px;
+  background: #15304c;
+  color: inherit;
+  font-size: inherit;
+}
+
+.options button:hover { background: #2b5580; }
+.options button[aria-pressed="true"] { border-color: #e6f0fb; background: #e6f0fb; color: #12283f; font-weight: 700; }
+
+.explanation { min-height: 2.6em; margin: 0 0 0 3.4rem; font-size: 0.8rem; line-height: 1.3; color: #c3d9ef; }
+
+@media (pointer: coarse) {
+  .options button { min-height: 2.5rem; }
+}

@@ -1,0 +1,65 @@
+// Where the player assembles a model of the oven.
+import ./game
+import ./picture/model { Model }
+import ./rules/blueprint { Bay }
+import ./words
+
+pub view Workbench() {
+  live draft = game.study.draft
+
+  <section class="workbench" aria-label="Your model">
+    <header><h3>"Your model"</h3></header>
+    <Model draft={@draft} scene={none} label={words.describe(@draft, none)}/>
+    <MechanismChooser/>
+    for bay in Bay.all if @draft.mechanism.has_bay(bay) { <PartChooser bay={bay}/> }
+  </section>
+}
+
+view MechanismChooser() {
+  live chosen = game.study.draft.mechanism
+
+  <div class="chooser" role="group" aria-label="Lever">
+    <span class="name">"Lever"</span>
+    <div class="options mechanisms">
+      for mechanism in game.puzzle.kit.mechanisms {
+        <button aria-pressed={mechanism == @chosen} on.click={game.choose_mechanism(mechanism)}>
+          {words.mechanism_name(mechanism)}
+        </button>
+      }
+    </div>
+  </div>
+  <p class="explanation">{words.explain_mechanism(@chosen)}</p>
+}
+
+view PartChooser(bay: Bay) {
+  live choice = game.study.draft.choice(bay)
+  live name = words.bay_name(bay)
+
+  <div class="chooser" role="group" aria-label="{@name} bay">
+    <span class="name">{@name}</span>
+    <div class="options">
+      for kind in game.puzzle.kit.kinds {
+        <button
+          aria-label="{@name} {kind.name}"
+          aria-pressed={@choice.kind == kind}
+          data-tip={words.explain_kind(kind)}
+          on.click={game.choose_kind(bay, kind)}
+        >
+          {words.kind_name(kind)}
+        </button>
+      }
+    </div>
+    <span class="holds">"holds"</span>
+    <div class="options capacities">
+      for capacity in game.puzzle.kit.capacities {
+        <button
+          aria-label="{@name} holds {capacity}"
+          aria-pressed={@choice.capacity == capacity}
+          on.click={game.choose_capacity(bay, capacity)}
+        >
+          "{capacity}"
+        </button>
+      }
+    </div>
+  </div>
+}
