@@ -19,6 +19,12 @@ li { margin: 0; border-bottom: 1px solid #5a7fa526; }
 .blank, .raked { margin: 0; padding: 0.3rem 0.75rem 0.3rem 2.5rem; font: italic 0.95rem var(--font-heading); color: #6b5440; }
 
 .line { display: flex; align-items: center; gap: 0.3rem; width: 100%; min-height: 1.9rem; padding-right: 0.4rem; font-size: 0.85rem; }
+.line:disabled { opacity: 1; cursor: default; }
+.line:hover:enabled { background: #38261a12; }
+.line[aria-pressed="true"] { background: #1c3d5e26; }
+.line:has(.disagrees) { background: #c4553b30; }
+.agrees { color: #2f6f3a; }
+.disagrees { color: #b02a10; }
 .move-number { flex: none; width: 2.1rem; padding-right: 0.45rem; text-align: right; color: #7a6450; font-variant-numeric: tabular-nums; }
 .line :global(svg) { flex: none; }
 .jotting { flex: 1; text-align: left; line-height: 1.1; }

@@ -1,5 +1,6 @@
 // The notebook, which records every attempt, and counts the ovens that could have behaved so.
 import icons { Icon }
+import ./comparison { Bookmark }
 import ./game
 import ./oven_panel { MoveIcon }
 import ./picture/loaves { LoafBadge }
@@ -46,7 +47,13 @@ view BatchNotes(batch: Int) {
   }
   <ol>
     for index, note in written key index {
-      <li><Line note={note} number={notes.move_number(written, index)}/></li>
+      <li>
+        <Line
+          note={note}
+          number={notes.move_number(written, index)}
+          bookmark={Bookmark { batch, count: index + 1 }}
+        />
+      </li>
     }
   </ol>
   if batch + 1 < game.batch_notes.size {
@@ -55,8 +62,15 @@ view BatchNotes(batch: Int) {
   }
 }
 
-view Line(note: Note, number: Int?) {
-  <div class="line" class.no-move={number is none} class.pulled={note.outcome is :pulled(_, _)}>
+view Line(note: Note, number: Int?, bookmark: Bookmark) {
+  <button
+    class="plain line"
+    disabled={comparison.model is none}
+    aria-pressed={comparison.picked == bookmark}
+    on.click={comparison.pick(bookmark)}
+    class.no-move={number is none}
+    class.pulled={note.outcome is :pulled(_, _)}
+  >
     <span class="move-number">
       if number is some(counted) { "{counted}" } else { "–" }
     </span>
@@ -67,7 +81,16 @@ view Line(note: Note, number: Int?) {
       else => {}
     }
     <span class="jotting">{words.jotting(note.move, note.outcome)}</span>
-  </div>
+    if bookmark.count <= comparison.agreed_count(bookmark.batch) {
+      <span class="agrees" role="img" aria-label="Your model agrees">
+        <Icon name={icons.check}/>
+      </span>
+    } else if comparison.disagreement_in(bookmark.batch)?.index == bookmark.count - 1 {
+      <span class="disagrees" role="img" aria-label="Your model disagrees">
+        <Icon name={icons.x}/>
+      </span>
+    }
+  </button>
 }
 
 view Suspects() {

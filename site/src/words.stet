@@ -2,6 +2,7 @@
 import ./rules/blueprint { Bay, Kind, Mechanism, Part }
 import ./rules/compartment { Mark }
 import ./rules/draft { Draft }
+import ./rules/notes { Note }
 import ./rules/oven { Move, Outcome, Oven }
 
 pub fn letter(mark: Mark) -> Text { "{Char(u8(Int('A') + mark))}" }
@@ -95,4 +96,29 @@ pub fn describe(draft: Draft, running: Oven?) -> Text {
   }
 
   text
+}
+
+// The point in a batch that follows these notes.
+pub fn moment(earlier: [Note]) -> Text {
+  count = earlier.count(note => note.outcome.is_move())
+  if count == 0 { "at the start" } else { "after move {count}" }
+}
+
+// How to say that an oven did something, and that one would do it.
+data Deed { did: Text, would: Text }
+
+fn deed(outcome: Outcome) -> Deed {
+  match outcome {
+    :loaded(mark) => Deed { did: "took {letter(mark)}", would: "take it" }
+    :swung => Deed { did: "let the lever swing", would: "let it swing" }
+    :pulled(mark, _) => Deed { did: "gave {letter(mark)}", would: "give {letter(mark)}" }
+    :refused(mark) => Deed { did: "refused {letter(mark)}", would: "refuse it" }
+    :jammed => Deed { did: "jammed", would: "jam" }
+    :nothing_came => Deed { did: "gave nothing", would: "give nothing" }
+    :no_dough => Deed { did: "had no dough", would: "have none" }
+  }
+}
+
+pub fn contrast(seen: Outcome, predicted: Outcome) -> Text {
+  "the oven {deed(seen).did}. Your model would {deed(predicted).would}."
 }

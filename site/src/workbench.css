@@ -41,6 +41,22 @@ h3 { margin: 0; font-size: 1.15rem; }
 
 .explanation { min-height: 2.6em; margin: 0 0 0 3.4rem; font-size: 0.8rem; line-height: 1.3; color: #c3d9ef; }
 
+.moment { font: italic 0.95rem var(--font-heading); color: #b4cfea; }
+
+.verdict {
+  display: flex;
+  align-items: center;
+  min-height: 3.2rem;
+  margin: auto 0 0;
+  padding: 0.3rem 0.7rem;
+  border-radius: 4px;
+  background: #12283f;
+  font-size: 0.87rem;
+  line-height: 1.3;
+}
+
+.verdict.is-faulty { background: #6b2417; color: #ffe9df; }
+
 @media (pointer: coarse) {
   .options button { min-height: 2.5rem; }
 }

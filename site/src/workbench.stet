@@ -1,4 +1,5 @@
 // Where the player assembles a model of the oven.
+import ./comparison
 import ./game
 import ./picture/model { Model }
 import ./rules/blueprint { Bay }
@@ -8,11 +9,41 @@ pub view Workbench() {
   live draft = game.study.draft
 
   <section class="workbench" aria-label="Your model">
-    <header><h3>"Your model"</h3></header>
-    <Model draft={@draft} scene={none} label={words.describe(@draft, none)}/>
+    <header>
+      <h3>"Your model"</h3>
+      if comparison.model is not none { <ShownMoment/> }
+    </header>
+    <Model
+      draft={@draft}
+      scene={comparison.scene}
+      label={words.describe(@draft, comparison.scene?.oven)}
+    />
     <MechanismChooser/>
     for bay in Bay.all if @draft.mechanism.has_bay(bay) { <PartChooser bay={bay}/> }
+    <p class="verdict" class.is-faulty={comparison.faulty_batch is not none} role="status">
+      {verdict()}
+    </p>
   </section>
+}
+
+view ShownMoment() {
+  written = game.batch_notes.get(comparison.shown.batch) else return
+
+  <span class="moment">
+    "Batch {comparison.shown.batch + 1}, {words.moment(written[..comparison.shown.count])}"
+  </span>
+}
+
+fn verdict() -> Text {
+  if comparison.model is none {
+    return "Choose a part for each bay, and your model will run beside the oven."
+  }
+
+  batch = comparison.faulty_batch else return "Your model agrees with your notes so far."
+  mistake = comparison.disagreement_in(batch) else panic("a faulty batch has a disagreement")
+  written = game.batch_notes[batch]
+  moment = words.moment(written[..mistake.index])
+  "In batch {batch + 1}, {moment}, {words.contrast(written[mistake.index].outcome, mistake.predicted)}"
 }
 
 view MechanismChooser() {
