@@ -1,4 +1,6 @@
 // Behind the Oven Door, a game of working out what's inside an oven from what comes out of it.
+import widgets/dialog
+import widgets/toasts
 import widgets/tooltips
 import ./game
 import ./notebook { Notebook }
@@ -19,6 +21,8 @@ view Page() {
         <Workbench/>
       </div>
     </main>
+    <dialog.ConfirmDialog/>
+    <toasts.ToastList/>
     <tooltips.Tooltips/>
   </div>
 }

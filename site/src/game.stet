@@ -3,10 +3,12 @@ import json { Json }
 import storage
 import ./picture/flights { Scene }
 import ./rules/blueprint { Bay, Capacity, Kind, Mechanism }
+import ./rules/draft { Correction }
 import ./rules/notes { batch_size, fits }
 import ./rules/oven { Move, Oven }
 import ./rules/progress { Progress }
 import ./rules/puzzles { OvenNumber }
+import ./rules/study { Verdict }
 
 data Saved { ovens: Map<Int, Progress> = Map() }
 Saved is Json
@@ -18,6 +20,7 @@ pub live puzzle = puzzles.puzzle(number)
 
 live saved = @store.value.ovens.get(number) else Progress {}
 pub live study = @saved.study
+pub live is_matched = @study.is_matched
 
 pub live batch_notes = @study.notes(@puzzle.blueprint)
 
@@ -41,4 +44,14 @@ pub fn choose_kind(bay: Bay, kind: Kind) { change(it => it.study.draft.choice(ba
 
 pub fn choose_capacity(bay: Bay, capacity: Capacity) {
   change(it => it.study.draft.choice(bay).capacity = capacity)
+}
+
+pub fn submit_model() -> Verdict {
+  truth = @puzzle.blueprint
+  change(it => it.study.submit(truth))
+}
+
+pub fn ask_for_part() -> Correction? {
+  truth = @puzzle.blueprint
+  change(it => it.study.ask_for_part(truth))
 }

@@ -14,3 +14,9 @@ pub fn fit(tab: BrowserTab, bay: Str, kind: Str, capacity: Int) {
   tab.click("{bay} {kind}")
   tab.click("{bay} holds {capacity}")
 }
+
+pub fn match_first_oven(tab: BrowserTab) {
+  fit(tab, "Left", "rack", 3)
+  fit(tab, "Right", "chute", 2)
+  tab.click("This is the oven")
+}

@@ -39,7 +39,11 @@ pub view Notebook() {
 view BatchNotes(batch: Int) {
   written = game.batch_notes.get(batch) else return
 
-  <h4>"Batch {batch + 1}"</h4>
+  is_bakers = game.study.batches()[batch].is_bakers
+
+  <h4>
+    "Batch {batch + 1}" if is_bakers { ", the baker's" }
+  </h4>
   if written.is_empty() {
     <p class="blank">
       "Each move is written down here. A loaf gets one shade browner for every move that it spends inside."

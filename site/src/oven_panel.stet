@@ -16,7 +16,7 @@ pub view MoveIcon(move: Move) {
 
 pub view OvenPanel() {
   <section class="oven-panel" aria-label="The bakehouse">
-    <Bakehouse scene={game.scene} on.play={game.play(value)}/>
+    <Bakehouse scene={game.scene} is_open={game.is_matched} on.play={game.play(value)}/>
     <p class="report" role="status">
       match game.scene.latest {
         some(step) => "{words.report(step.move, step.outcome)}"

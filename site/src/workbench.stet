@@ -1,4 +1,5 @@
 // Where the player assembles a model of the oven.
+import ./baker { BakerButtons }
 import ./comparison
 import ./game
 import ./picture/model { Model }
@@ -23,6 +24,7 @@ pub view Workbench() {
     <p class="verdict" class.is-faulty={comparison.faulty_batch is not none} role="status">
       {verdict()}
     </p>
+    <BakerButtons/>
   </section>
 }
 

@@ -1,4 +1,11 @@
-.bakehouse { display: block; width: 100%; user-select: none; }
+.bakehouse {
+  --line: #f3cfa2;
+  --channel: #1c0d07;
+  --chamber: #3d1a0d;
+  display: block;
+  width: 100%;
+  user-select: none;
+}
 
 .soot { pointer-events: none; }
 .chimney { fill: #5d2c1d; }

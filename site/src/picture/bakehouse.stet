@@ -1,11 +1,13 @@
 // The real oven. Its doors, lever and exit can be clicked, as a shortcut for the buttons below it.
 import ../rules/blueprint { Bay }
+import ../rules/draft { Draft }
 import ../rules/oven { Move, Oven, door }
 import ../words { letter }
 import ./brickwork { Brickwork }
 import ./flights { Scene }
 import ./floor_plan
 import ./loaves { Loaves }
+import ./works { Works }
 
 // How the latest attempt went, as a class that the style sheet animates.
 type Motion = still | worked | balked
@@ -15,13 +17,21 @@ fn motion(scene: Scene, move: Move) -> Motion {
   if step.move != move { :still } else if step.outcome.is_move() { :worked } else { :balked }
 }
 
-pub view Bakehouse(scene: Scene, on.play: Move) {
-  <svg class="bakehouse" viewBox="20 0 740 550" role="img" aria-label="The oven">
+pub view Bakehouse(scene: Scene, is_open: Bool, on.play: Move) {
+  live draft = Draft.from_blueprint(scene.oven.blueprint)
+  live label = if is_open {
+    words.describe(@draft, scene.oven)
+  } else {
+    "A brick oven, with two doors, a lever and an exit"
+  }
+
+  <svg class="bakehouse" viewBox="20 0 740 550" role="img" aria-label={@label}>
     <Lighting/>
-    <rect x="68" y="60" width="624" height="408" fill="#3b2118"/>
-    <Brickwork is_open={false}/>
+    <rect x="68" y="60" width="624" height="408" fill="url(#glow)"/>
+    if is_open { <Works draft={@draft} oven={scene.oven}/> }
+    <Brickwork is_open={is_open}/>
     <Masonry/>
-    <Slate oven={scene.oven}/>
+    if not is_open { <Slate oven={scene.oven}/> }
     <g key={scene.beat}>
       for move in [Move.load_left, Move.load_right] {
         <Door move={move} motion={motion(scene, move)} on.use={on.play(move)}/>
@@ -33,7 +43,7 @@ pub view Bakehouse(scene: Scene, on.play: Move) {
         on.use={on.play(:lever)}
       />
     </g>
-    <Loaves scene={scene} sight={:walled}/>
+    <Loaves scene={scene} sight={if is_open { :open } else { :walled }}/>
   </svg>
 }
 
@@ -43,6 +53,10 @@ view Lighting() {
       <stop offset="0" stop-color="#ffe08a"/>
       <stop offset="0.4" stop-color="#f0801f"/>
       <stop offset="1" stop-color="#3d0f05"/>
+    </radialGradient>
+    <radialGradient id="glow" cx="0.5" cy="0.85" r="0.75">
+      <stop offset="0" stop-color="#a8400f"/>
+      <stop offset="1" stop-color="#2c0e06"/>
     </radialGradient>
     <radialGradient id="soot" cx="0.5" cy="0.85" r="0.85">
       <stop offset="0" stop-color="#ffb04a" stop-opacity="0.26"/>

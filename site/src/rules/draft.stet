@@ -3,12 +3,28 @@ import ./blueprint { Bay, Blueprint, Capacity, Kind, Mechanism, Part }
 
 pub data Choice { kind: Kind? = none, capacity: Capacity = 2 }
 
+fn Choice.from_part(part: Part?) -> Choice {
+  chosen = part else return Choice {}
+  Choice { kind: chosen.kind, capacity: chosen.capacity }
+}
+
 // The middle choice is kept even when the mechanism has no middle bay, in case it comes back.
 pub data Draft {
   mechanism: Mechanism = :flap,
   left: Choice = Choice {},
   middle: Choice = Choice {},
   right: Choice = Choice {},
+}
+
+pub fn Draft.from_blueprint(blueprint: Blueprint) -> Draft {
+  claim result.blueprint() == blueprint
+
+  Draft {
+    mechanism: blueprint.mechanism,
+    left: Choice.from_part(blueprint.left),
+    middle: Choice.from_part(blueprint.middle),
+    right: Choice.from_part(blueprint.right),
+  }
 }
 
 pub fn Draft.choice(self, bay: Bay) -> edit Choice {
@@ -45,7 +61,7 @@ pub fn Draft.correct(edit self, truth: Blueprint) -> Correction? {
   bay = try [Bay.left, :right, :middle].first_where(bay => @part(bay) != truth.part(bay))
   part = truth.part(bay) else panic("the same mechanism has the same bays")
   edit choice = @choice(bay)
-  choice = Choice { kind: part.kind, capacity: part.capacity }
+  choice = Choice.from_part(part)
   :part(bay, part)
 }
 

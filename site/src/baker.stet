@@ -1,0 +1,47 @@
+// The two things that the player can ask of the baker while studying an oven.
+import icons { Icon }
+import widgets/dialog
+import widgets/toasts
+import ./comparison
+import ./game
+import ./words
+
+pub view BakerButtons() {
+  <div class="buttons">
+    <button class="ghost" on.click={await ask_for_part()}>
+      <Icon name={icons.lightbulb}/>"Reveal a piece"
+    </button>
+    <button
+      class="primary"
+      disabled={comparison.model is none or comparison.faulty_batch is not none}
+      on.click={submit()}
+    >
+      <Icon name={icons.hammer}/>
+      "This is the oven"
+    </button>
+  </div>
+}
+
+fn submit() {
+  if game.submit_model() == :shown_up {
+    toasts.show("Not quite. The baker has run a batch that shows why.", kind: :warning)
+  }
+}
+
+fn ask_for_part() {
+  if not game.study.had_help {
+    is_sure = await dialog.confirm(
+      "Ask the baker?",
+      detail: "She'll put one piece of your model right, but you'll give up the star for matching this oven unaided.",
+      accept: "Ask her",
+    )
+    if not is_sure { return }
+  }
+
+  toasts.show(match game.ask_for_part() {
+    some(:mechanism(mechanism)) =>
+      "“The lever works the {words.mechanism_name(mechanism).lower_ascii()}.”"
+    some(:part(bay, part)) => "“The {bay.name} one is {words.part_name(part)}.”"
+    none => "“I wouldn't change a thing.”"
+  })
+}

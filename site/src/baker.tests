@@ -1,0 +1,50 @@
+import test_tabs { css, open_tab }
+import ./helpers { fit, match_first_oven, play }
+
+with test_tabs
+
+test "the wall comes down when the model matches, and not before" {
+  tab = open_tab("/")
+  expect tab.count(css(".bakehouse .works")) == 0 and tab.count(css(".wall.is-open")) == 0
+  match_first_oven(tab)
+  expect tab.count(css(".wall.is-open")) == 1
+  expect tab.count(css(".bakehouse .in-left .rack .slot")) == 3
+  expect tab.count(css(".bakehouse .in-right .chute .slot")) == 2
+}
+
+test "a model can't be handed in while it's unfinished, or at odds with the notes" {
+  tab = open_tab("/")
+  fit(tab, "Left", "chute", 3)
+  expect tab.is_disabled("This is the oven")
+  fit(tab, "Right", "chute", 2)
+  expect not tab.is_disabled("This is the oven")
+  play(tab, "LLP")
+  expect tab.is_disabled("This is the oven")
+}
+
+test "a wrong model is answered with a batch in the notebook" {
+  tab = open_tab("/")
+  play(tab, "L")
+  fit(tab, "Left", "rack", 3)
+  fit(tab, "Right", "chute", 3)
+  tab.click("This is the oven")
+  expect tab.is_visible("Not quite. The baker has run a batch that shows why.")
+  expect tab.texts(css(".notebook h4")) == ["Batch 1", "Batch 2, the baker's"]
+  expect tab.texts(css(".verdict"))
+    == ["In batch 2, after move 2, the oven refused C. Your model would take it."]
+  expect tab.count(css(".wall.is-open")) == 0
+}
+
+test "the baker reveals a piece at a time, once the player has agreed to the price" {
+  tab = open_tab("/")
+  tab.click("Reveal a piece")
+  tab.press("escape")
+  expect tab.count(css(".model .unknown")) == 2
+  tab.click("Reveal a piece")
+  tab.click("Ask her")
+  expect tab.is_visible("“The left one is a rack that holds 3.”")
+  tab.click("Reveal a piece")
+  expect tab.texts(css(".workbench [aria-pressed=true]")) == ["Flap", "Rack", "3", "Chute", "2"]
+  tab.click("Reveal a piece")
+  expect tab.is_visible("“I wouldn't change a thing.”")
+}
