@@ -41,4 +41,14 @@ h2, h3 { font-family: var(--font-heading); }
   gap: 1.25rem;
 }
 
+/* The oven grows with the window's height, as far as leaves its buttons in view. */
+.delivery {
+  display: grid;
+  grid-template-columns: minmax(0, max(34rem, (100dvh - 14rem) * 1.34)) minmax(23rem, 32rem);
+  gap: 2rem;
+}
+
 .paper { border-radius: 4px; background: var(--paper); color: var(--ink); box-shadow: 0 8px 24px #0008; }
+
+.paper button:not(.plain, .primary) { border: 1px solid #38261a44; background: #fff9ec; color: var(--ink); }
+.paper button:not(.plain, .primary):hover:enabled { border-color: var(--ink); }

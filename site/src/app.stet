@@ -5,6 +5,7 @@ import widgets/tooltips
 import ./game
 import ./notebook { Notebook }
 import ./oven_panel { OvenPanel }
+import ./ticket { Ticket }
 import ./workbench { Workbench }
 
 view Page() {
@@ -15,10 +16,14 @@ view Page() {
         <h2>{game.puzzle.name}</h2>
         <p>{game.puzzle.story}</p>
       </hgroup>
-      <div class="study">
+      <div class={if game.is_matched { "delivery" } else { "study" }}>
         <OvenPanel/>
-        <Notebook/>
-        <Workbench/>
+        if game.is_matched {
+          <Ticket/>
+        } else {
+          <Notebook/>
+          <Workbench/>
+        }
       </div>
     </main>
     <dialog.ConfirmDialog/>

@@ -6,7 +6,7 @@ with test_tabs
 fn verdict(tab: BrowserTab) -> Text { tab.texts(css(".verdict")).join("") }
 
 fn spot(tab: BrowserTab, letter: Str) -> Text? {
-  tab.attribute(css(".model .is-inside", text: letter), "transform")
+  tab.attribute(css(".model .is-inside", showing: letter), "transform")
 }
 
 test "a whole model follows the player's moves" {
@@ -40,7 +40,7 @@ test "a wrong model stops at the first note that it can't explain, even in an ol
   expect tab.texts(css(".line:has(.disagrees) .jotting")) == ["out, brown 1"]
   expect tab.count(css(".line .agrees")) == 4
   expect tab.texts(css(".moment")) == ["Batch 1, after move 2"]
-  expect tab.texts(css(".model .is-inside")) == ["A", "B"]
+  expect tab.texts(css(".model .is-inside .loaf")) == ["A", "B"]
 
   tab.click("Left rack")
   expect tab.count(css(".line .disagrees")) == 0
@@ -54,7 +54,7 @@ test "picking a line winds the model back, until the next move" {
   play(tab, "LRL")
   tab.click(css("li:first-child .line"))
   expect tab.texts(css(".moment")) == ["Batch 1, after move 1"]
-  expect tab.texts(css(".model .is-inside")) == ["A"]
+  expect tab.texts(css(".model .is-inside .loaf")) == ["A"]
   play(tab, "R")
-  expect tab.texts(css(".model .is-inside")) == ["A", "B", "C", "D"]
+  expect tab.texts(css(".model .is-inside .loaf")) == ["A", "B", "C", "D"]
 }

@@ -3,6 +3,7 @@ import json { Json }
 import storage
 import ./picture/flights { Scene }
 import ./rules/blueprint { Bay, Capacity, Kind, Mechanism }
+import ./rules/delivery { Delivery, Hint }
 import ./rules/draft { Correction }
 import ./rules/notes { batch_size, fits }
 import ./rules/oven { Move, Oven }
@@ -17,9 +18,10 @@ live store = storage.slot("bakery", Saved {})
 
 pub const number: OvenNumber = 1
 pub live puzzle = puzzles.puzzle(number)
+pub live order = puzzles.order_for(number)
 
-live saved = @store.value.ovens.get(number) else Progress {}
-pub live study = @saved.study
+pub live progress = @store.value.ovens.get(number) else Progress {}
+pub live study = @progress.study
 pub live is_matched = @study.is_matched
 
 pub live batch_notes = @study.notes(@puzzle.blueprint)
@@ -28,13 +30,22 @@ pub live batch_notes = @study.notes(@puzzle.blueprint)
 pub live suspects = @puzzle.kit.blueprints()
 pub live suspect_count = @suspects.count(suspect => fits(suspect, @batch_notes))
 
-pub live scene = Scene(Oven(@puzzle.blueprint, batch_size), @study.current.moves)
+pub live status = @progress.delivery.status(@order)
+
+pub live scene = if @is_matched {
+  Scene(@order.after([]), @progress.delivery.attempts)
+} else {
+  Scene(Oven(@puzzle.blueprint, batch_size), @study.current.moves)
+}
 
 fn change<R: Owned>(make_change: pure fn(edit Progress) -> R) -> R {
   @store.change(it => make_change(edit it.ovens.get_or_insert(number, Progress {})))
 }
 
-pub fn play(move: Move) { change(it => it.study.current.moves.push(move)) }
+pub fn play(move: Move) {
+  wanted = @order
+  change(it => it.play(wanted, move))
+}
 
 pub fn start_batch() { change(it => it.study.start_batch()) }
 
@@ -54,4 +65,16 @@ pub fn submit_model() -> Verdict {
 pub fn ask_for_part() -> Correction? {
   truth = @puzzle.blueprint
   change(it => it.study.ask_for_part(truth))
+}
+
+pub fn undo() {
+  wanted = @order
+  change(it => it.delivery.undo(wanted))
+}
+
+pub fn restart_delivery() { change(it => it.delivery = Delivery {}) }
+
+pub fn take_hint() -> Hint? {
+  change(it => it.delivery.had_hint = true)
+  @progress.delivery.hint(@order)
 }

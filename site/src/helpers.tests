@@ -20,3 +20,6 @@ pub fn match_first_oven(tab: BrowserTab) {
   fit(tab, "Right", "chute", 2)
   tab.click("This is the oven")
 }
+
+// One of the shortest ways to fill the first oven's order, which is for B, D, A and C.
+pub const first_recipe = "LLRP LPP VP"

@@ -25,7 +25,9 @@ pub view OvenPanel() {
     </p>
     <div class="moves">
       for move in Move.all {
-        <button on.click={game.play(move)}><MoveIcon move={move}/>{words.move_name(move)}</button>
+        <button disabled={game.status != :under_way} on.click={game.play(move)}>
+          <MoveIcon move={move}/>{words.move_name(move)}
+        </button>
       }
     </div>
   </section>

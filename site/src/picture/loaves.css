@@ -5,6 +5,8 @@
 text { font: 700 18px var(--font-heading); text-anchor: middle; fill: #301604; }
 .dark-crust text { fill: #fff6df; }
 .brownness { font: 700 15px var(--font-sans); fill: #ffe9c2; }
+.timer circle { fill: #24120a; stroke: #ffe9c2; stroke-opacity: 0.5; }
+.timer text { font: 700 12.5px var(--font-sans); fill: #ffe9c2; }
 
 .badge-of-loaf { display: inline-block; flex: none; width: 2.1em; vertical-align: middle; }
 

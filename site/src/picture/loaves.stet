@@ -54,6 +54,11 @@ view FlyingLoaf(flight: Flight) {
       style.--second="{@offsets[2].x}px {@offsets[2].y}px"
     >
       <Loaf mark={flight.mark} brownness={flight.brownness}/>
+      if flight.place is :inside(_, _) {
+        <g class="timer" transform="translate(21 -7)">
+          <circle r="9.5"/><text y="4.5">{flight.brownness}</text>
+        </g>
+      }
     </g>
     if flight.place is :cooling(_) {
       <text class="brownness" y="33">{flight.brownness}</text>

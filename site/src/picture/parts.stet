@@ -25,7 +25,7 @@ view Rack(reach: F64) {
 }
 
 view Chute(reach: F64) {
-  <path class="frame" d="M {-reach - 10.0} {14.0 - reach} L {reach - 20.0} {reach + 4.0} h 24"/>
+  <path class="frame" d="M {-reach - 10.0} {23.0 - reach} L {reach - 33.0} {reach} h 38"/>
   <path class="flow" d="M 14 -44 l 34 34 m -9 0 h 9 v -9"/>
 }
 

@@ -6,7 +6,7 @@ import ./floor_plan { bay_center, junction }
 import ./parts { PartShape }
 
 // `oven` is none while the draft has a bare bay, and so can't be run.
-pub view Works(draft: Draft, oven: Oven?) {
+pub view Works(draft: Draft, oven: read Oven?) {
   live bays = Bay.all.filter(bay => draft.mechanism.has_bay(bay))
   live is_swung = oven?.is_swung else false
   live open_bay = oven?.outlet() else outlet(draft.mechanism, false, true)
@@ -40,7 +40,7 @@ fn way_across(mechanism: Mechanism) -> Text {
   ways.map(way => "M {bay_center(way.from).x} 258 H {bay_center(way.to).x}").join(" ")
 }
 
-view Chamber(bay: Bay, draft: Draft, oven: Oven?) {
+view Chamber(bay: Bay, draft: Draft, oven: read Oven?) {
   <g class="chamber in-{bay.name}" transform={bay_center(bay).translation()}>
     <rect x="-73" y="-74" width="146" height="148" rx="14"/>
     if draft.part(bay) is some(part) {

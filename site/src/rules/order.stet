@@ -57,5 +57,8 @@ pub fn Order.improve(edit self, recipe: [Move]) {
   if recipe.size < @recipe.size and is_filled(@after(recipe), @wishes) { @recipe = recipe }
 }
 
+// The number of moves in the best recipe that's known.
+pub fn Order.par(self) -> Int { @recipe.size }
+
 // The oven after these moves, with dough for just this order's tray.
 pub fn Order.after(self, moves: [Move]) -> Oven { replay(@blueprint, @wishes.size, moves) }

@@ -1,0 +1,121 @@
+// The customer's order, and how its delivery is going.
+import icons { Icon }
+import ./game
+import ./oven_panel { MoveIcon }
+import ./picture/loaves { LoafBadge }
+import ./rules/delivery { Hint }
+import ./rules/order { Wish }
+import ./stars { StarList }
+import ./words
+
+// A loaf that may be any shade is shown on the ticket as golden.
+const golden = 4
+
+pub view Ticket() {
+  <section class="ticket paper light" aria-label="The order">
+    <header>
+      <p class="matched">"That's the oven! Now put it to work."</p>
+      <h3 tabindex="-1" autofocus>"{game.puzzle.customer} would like, in this order"</h3>
+    </header>
+    <ol class="wishes">
+      for place, wish in game.order.wishes key place { <WishCard place={place} wish={wish}/> }
+    </ol>
+    <Tally/>
+    if game.status == :delivered { <Receipt/> } else { <Corrections/> }
+    <StarList/>
+  </section>
+}
+
+view WishCard(place: Int, wish: Wish) {
+  live oven = game.scene.oven
+  live is_met = @oven.out.get(place) is some(mark) and wish.is_met_by(mark, @oven.brownness[mark])
+  live is_missed = place < @oven.out.size and not @is_met
+
+  <li
+    class.is-met={@is_met}
+    class.is-missed={@is_missed}
+    aria-current={if place == @oven.out.size { "step" }}
+  >
+    <LoafBadge mark={wish.mark} brownness={wish.brownness else golden}/>
+    if wish.brownness is some(brownness) {
+      <strong class="shade">"brown {brownness}"</strong>
+    } else {
+      <span class="shade">"any shade"</span>
+    }
+    if @is_met {
+      <span class="stamp" role="img" aria-label="Done"><Icon name={icons.check}/></span>
+    }
+    if @is_missed {
+      <span class="stamp" role="img" aria-label="Wrong"><Icon name={icons.x}/></span>
+    }
+  </li>
+}
+
+view Tally() {
+  live moves = game.progress.delivery.moves(game.order)
+
+  <p class="count">
+    <strong>{@moves.size.with_noun("move", "moves")}</strong>
+    <span>"Par is {game.order.par()}"</span>
+  </p>
+  <ol class="trail" aria-label="Your moves">
+    for i, move in @moves key i {
+      <li aria-label={words.move_name(move)} class.is-over={i >= game.order.par()}>
+        <MoveIcon move={move}/>
+      </li>
+    }
+    for i in @moves.size..game.order.par() { <li class="to-come" aria-hidden="true"></li> }
+  </ol>
+}
+
+view Corrections() {
+  var hint: Hint? = none
+  live has_begun = not game.progress.delivery.moves(game.order).is_empty()
+
+  task forget_hint {
+    restart on game.scene.beat
+
+    @hint = none
+  }
+
+  <p class="advice" class.is-spoiled={game.status == :spoiled} role="status">{advice(@hint)}</p>
+  <div class="buttons">
+    <button disabled={not @has_begun} on.click={game.undo()}>
+      <Icon name={icons.undo_2}/>"Undo"
+    </button>
+    <button disabled={not @has_begun} on.click={game.restart_delivery()}>
+      <Icon name={icons.rotate_ccw}/>"Start over"
+    </button>
+    <button on.click={@hint = game.take_hint()}><Icon name={icons.lightbulb}/>"Hint"</button>
+  </div>
+}
+
+fn advice(hint: Hint?) -> Text {
+  match hint {
+    some(:next(move)) => "The baker's next move: {words.move_name(move).lower_ascii()}."
+    some(:go_back(count)) => "It can't be done from here. Undo {count.with_noun("move", "moves")}."
+    none if game.status == :spoiled => complaint()
+    none => "The dough goes in alphabetically, so the oven has to do the shuffling."
+  }
+}
+
+// A delivery stops at its first wrong loaf, so that's the last one out.
+fn complaint() -> Text {
+  oven = game.scene.oven
+  mark = oven.out.last() else panic("only a loaf that's out can spoil a tray")
+  wish = game.order.wishes[oven.out.size - 1]
+  if mark == wish.mark and wish.brownness is some(wanted) {
+    return "Loaf {words.letter(mark)} has brownness {oven.brownness[mark]}, and it had to be {wanted}. Undo, or start over."
+  }
+
+  "That was loaf {words.letter(mark)}, and {words.letter(wish.mark)} had to be next. Undo, or start over."
+}
+
+view Receipt() {
+  <p class="advice is-delivered" role="status">"Delivered, still warm!"</p>
+  <div class="buttons">
+    <button on.click={game.restart_delivery()}>
+      <Icon name={icons.rotate_ccw}/>"Bake it again"
+    </button>
+  </div>
+}

@@ -1,0 +1,78 @@
+import test_tabs { BrowserTab, css, open_tab }
+import ./helpers { first_recipe, fit, match_first_oven, play }
+
+with test_tabs
+
+fn open_first_order() -> BrowserTab {
+  tab = open_tab("/")
+  play(tab, "LR")
+  match_first_oven(tab)
+  tab
+}
+
+fn shown_advice(tab: BrowserTab) -> Text { tab.texts(css(".advice")).join("") }
+
+fn stars(tab: BrowserTab) -> List<Bool> {
+  [1, 2, 3].map(place => tab.count(css(".star-list .is-earned:nth-child({place})")) == 1)
+}
+
+test "the order starts from an empty oven, and par earns all three stars" {
+  tab = open_first_order()
+  expect tab.texts(css(".wishes .loaf")) == ["B", "D", "A", "C"]
+  expect tab.texts(css(".count > *")) == ["0 moves", "Par is 9"]
+  expect tab.count(css(".bakehouse .is-inside")) == 0 and stars(tab) == [true, false, false]
+  play(tab, "LLRP")
+  expect tab.texts(css(".wishes .is-met .loaf")) == ["B"]
+  expect tab.texts(css(".wishes [aria-current] .loaf")) == ["D"]
+  expect tab.texts(css(".bakehouse .is-inside .loaf")) == ["A", "C"]
+  expect tab.texts(css(".bakehouse .timer")) == ["3", "1"]
+  play(tab, "LPPVP")
+  expect shown_advice(tab) == "Delivered, still warm!" and tab.is_disabled("Work lever")
+  tab.click("Bake it again")
+  tab.reload()
+  expect tab.texts(css(".count strong")) == ["0 moves"] and stars(tab) == [true, true, true]
+}
+
+test "an empty pull doesn't count against par, but a wasted lever does" {
+  tab = open_first_order()
+  play(tab, "LLRP LPP VVV P")
+  expect tab.count(css(".trail .is-over")) == 2 and stars(tab) == [true, true, false]
+  tab.click("Bake it again")
+  play(tab, "P" + first_recipe)
+  expect stars(tab) == [true, true, true]
+}
+
+test "a wrong loaf stops the delivery until it's undone" {
+  tab = open_first_order()
+  expect tab.is_disabled("Undo")
+  play(tab, "LP")
+  expect shown_advice(tab) == "That was loaf A, and B had to be next. Undo, or start over."
+  expect tab.texts(css(".wishes .is-missed .loaf")) == ["B"] and tab.is_disabled("Load left")
+  tab.click(css(".bakehouse .load_left"))
+  tab.click("Undo")
+  expect tab.texts(css(".count strong")) == ["1 move"]
+  play(tab, "LRP LPP VP")
+  expect stars(tab) == [true, true, true]
+}
+
+test "a hint says what to do next or how far to go back, and costs the star for par" {
+  tab = open_first_order()
+  play(tab, "RRL")
+  tab.click("Hint")
+  expect shown_advice(tab) == "It can't be done from here. Undo 2 moves."
+  for _ in 0..3 { tab.click("Undo") }
+  expect shown_advice(tab).starts_with("The dough goes in alphabetically")
+  tab.click("Hint")
+  expect shown_advice(tab) == "The baker's next move: load left."
+  play(tab, first_recipe)
+  expect stars(tab) == [true, true, false]
+}
+
+test "a wrong guess costs the first star" {
+  tab = open_tab("/")
+  fit(tab, "Left", "rack", 2)
+  fit(tab, "Right", "rack", 2)
+  tab.click("This is the oven")
+  match_first_oven(tab)
+  expect stars(tab) == [false, false, false]
+}
