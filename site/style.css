@@ -16,7 +16,7 @@ body { background: radial-gradient(ellipse at 28% 55%, #3a2113, #190f0a 70%) fix
 h2, h3 { font-family: var(--font-heading); }
 
 .bakery { min-height: 100dvh; background: none; }
-.bakery > * { max-width: 96rem; margin-inline: auto; padding-inline: clamp(0.75rem, 2vw, 1.75rem); }
+.bakery > :is(header, main) { max-width: 96rem; margin-inline: auto; padding-inline: clamp(0.75rem, 2vw, 1.75rem); }
 .bakery > main { padding-bottom: 1.5rem; }
 
 .top-bar { display: flex; align-items: center; gap: 0.25rem; min-height: 3.25rem; }

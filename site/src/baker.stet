@@ -29,13 +29,16 @@ fn submit() {
 }
 
 fn ask_for_part() {
+  number = game.number
   if not game.study.had_help {
     is_sure = await dialog.confirm(
       "Ask the baker?",
       detail: "She'll put one piece of your model right, but you'll give up the star for matching this oven unaided.",
       accept: "Ask her",
     )
-    if not is_sure { return }
+
+    // Back may have gone to another oven while the question was open.
+    if not is_sure or game.number != number { return }
   }
 
   toasts.show(match game.ask_for_part() {

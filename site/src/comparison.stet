@@ -33,7 +33,7 @@ pub fn pick(bookmark: Bookmark) {
 }
 
 task forget_pick {
-  restart on game.batch_notes
+  restart on game.number, game.batch_notes
 
   @picked = none
 }

@@ -1,5 +1,6 @@
 // The oven that's being played, and the player's progress with it, which is saved in the browser.
 import json { Json }
+import router
 import storage
 import ./picture/flights { Scene }
 import ./rules/blueprint { Bay, Capacity, Kind, Mechanism }
@@ -8,19 +9,41 @@ import ./rules/draft { Correction }
 import ./rules/notes { batch_size, fits }
 import ./rules/oven { Move, Oven }
 import ./rules/progress { Progress }
-import ./rules/puzzles { OvenNumber }
+import ./rules/puzzles { OvenNumber, lessons }
 import ./rules/study { Verdict }
 
-data Saved { ovens: Map<Int, Progress> = Map() }
+data Saved { ovens: Map<OvenNumber, Progress> = Map() }
 Saved is Json
 
 live store = storage.slot("bakery", Saved {})
 
-pub const number: OvenNumber = 1
-pub live puzzle = puzzles.puzzle(number)
-pub live order = puzzles.order_for(number)
+live number_in_address = OvenNumber.of(router.query("oven")?.to_int() else 0)
 
-pub live progress = @store.value.ovens.get(number) else Progress {}
+// The lessons, and then any other ovens that the player has tried.
+pub live known_numbers: List<OvenNumber> = List.filled_by(
+  lessons.size,
+  index => OvenNumber(index + 1),
+) + @store.value.ovens.keys().filter(tried => tried > lessons.size)
+
+pub live number: OvenNumber = @number_in_address
+  else (@known_numbers.first_where(known => not progress_of(known).has_delivered) else 1)
+
+// With the oven's number in the address, a delivery doesn't move the page on, and a link can be
+// shared.
+task name_oven_in_address {
+  run while @number_in_address is none
+
+  router.replace("?oven={@number}")
+}
+
+pub live puzzle = puzzles.puzzle(@number)
+pub live order = puzzles.order_for(@number)
+
+pub fn progress_of(oven_number: OvenNumber) -> Progress {
+  @store.value.ovens.get(oven_number) else Progress {}
+}
+
+pub live progress = progress_of(@number)
 pub live study = @progress.study
 pub live is_matched = @study.is_matched
 
@@ -39,7 +62,8 @@ pub live scene = if @is_matched {
 }
 
 fn change<R: Owned>(make_change: pure fn(edit Progress) -> R) -> R {
-  @store.change(it => make_change(edit it.ovens.get_or_insert(number, Progress {})))
+  playing = @number
+  @store.change(it => make_change(edit it.ovens.get_or_insert(playing, Progress {})))
 }
 
 pub fn play(move: Move) {
@@ -77,4 +101,8 @@ pub fn restart_delivery() { change(it => it.delivery = Delivery {}) }
 pub fn take_hint() -> Hint? {
   change(it => it.delivery.had_hint = true)
   @progress.delivery.hint(@order)
+}
+
+pub fn forget(oven_number: OvenNumber) {
+  @store.change(it => it.ovens.retain((tried, _) => tried != oven_number))
 }

@@ -3,4 +3,6 @@
 .star-list span { display: flex; font-size: 1.15rem; }
 .star-list .is-earned { color: var(--ink); font-weight: 700; }
 
+.star-row { display: flex; gap: 0.15rem; color: #a08b72; }
+
 .is-earned :global(svg) { fill: #f0b429; color: #a86a0a; }

@@ -1,7 +1,7 @@
 // The three stars that each oven can earn.
 import icons { Icon }
 import ./game
-import ./rules/progress { Star }
+import ./rules/progress { Progress, Star }
 
 table title(star: Star) -> Str {
   :unaided   => "Match the oven first time, unaided"
@@ -21,4 +21,16 @@ pub view StarList() {
       </li>
     }
   </ul>
+}
+
+pub view StarRow(progress: Progress) {
+  <span
+    class="star-row"
+    role="img"
+    aria-label="{Star.all.count(star => progress.has(star))} of 3 stars"
+  >
+    for star in Star.all {
+      <span class.is-earned={progress.has(star)}><Icon name={icons.star}/></span>
+    }
+  </span>
 }

@@ -5,6 +5,7 @@ import ./oven_panel { MoveIcon }
 import ./picture/loaves { LoafBadge }
 import ./rules/delivery { Hint }
 import ./rules/order { Wish }
+import ./rules/puzzles { OvenNumber, lessons }
 import ./stars { StarList }
 import ./words
 
@@ -112,10 +113,17 @@ fn complaint() -> Text {
 }
 
 view Receipt() {
-  <p class="advice is-delivered" role="status">"Delivered, still warm!"</p>
+  <p class="advice is-delivered" role="status">
+    if game.number == lessons.size { "You're a master baker!" } else { "Delivered, still warm!" }
+  </p>
   <div class="buttons">
     <button on.click={game.restart_delivery()}>
       <Icon name={icons.rotate_ccw}/>"Bake it again"
     </button>
+    if OvenNumber.of(game.number + 1) is some(next) {
+      <a class="button primary" href="?oven={next}" autofocus>
+        "Next oven"<Icon name={icons.arrow_right}/>
+      </a>
+    }
   </div>
 }

@@ -112,13 +112,17 @@ pub const lessons: List<Puzzle> = [
   },
 ]
 
+pub fn name_of(number: OvenNumber) -> Text {
+  lessons.get(number - 1)?.name else "Oven No. {number}"
+}
+
 pub fn puzzle(number: OvenNumber) -> Puzzle {
   if lessons.get(number - 1) is some(lesson) { return lesson }
 
   var rng = random.new(number)
   blueprints = full_kit.blueprints()
   Puzzle {
-    name: "Oven No. {number}",
+    name: name_of(number),
     story: "A stranger's oven, which could have anything behind its wall. Its link is yours to share.",
     customer: lessons[rng.below(lessons.size)].customer,
     kit: full_kit,

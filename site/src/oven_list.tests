@@ -1,0 +1,79 @@
+import test_tabs { css, open_tab }
+import ./helpers { first_recipe, fit, match_first_oven, play }
+
+with test_tabs
+
+test "a delivery leads to the next oven, where a later visit starts" {
+  tab = open_tab("/")
+  match_first_oven(tab)
+  play(tab, first_recipe)
+  tab.click("Next oven")
+  expect tab.texts(css(".story h2")) == ["The Long Arm"] and tab.count(css(".wall.is-open")) == 0
+  tab.visit("/")
+  expect tab.address() == "/?oven=2"
+  tab.click("Ovens")
+  expect tab.count(css(".oven-list li")) == 10
+  expect tab.attribute(css(".oven-list li:nth-child(1) .star-row"), "aria-label") == "3 of 3 stars"
+  expect tab.attribute(css(".oven-list li:nth-child(2) .star-row"), "aria-label") == "0 of 3 stars"
+}
+
+test "each oven keeps its own notes and model" {
+  tab = open_tab("/")
+  play(tab, "LL")
+  fit(tab, "Left", "rack", 3)
+  tab.click("Ovens")
+  tab.click(css(".oven-list a", showing: "The Seesaw"))
+  expect tab.count(css(".oven-list")) == 0 and tab.count(css(".line")) == 0
+  expect tab.texts(css(".suspects")) == ["2,430 of 2,430 ovens fit your notes."]
+  expect not tab.is_visible("Middle rack")
+  tab.click("Rocker")
+  expect tab.is_visible("Middle rack") and tab.count(css(".model .unknown")) == 3
+  tab.back()
+  expect tab.count(css(".line")) == 2 and tab.count(css(".model .unknown")) == 1
+}
+
+test "an address that names no oven opens the first" {
+  tab = open_tab("/?oven=" + each("0", "-3", "rye", "99999999999999999999"))
+  expect tab.texts(css(".story h2")) == ["The Apprentice"]
+}
+
+test "a stranger's oven is the same for a friend, and is listed once it's been tried" {
+  tab = open_tab("/")
+  tab.click("Ovens")
+  tab.click("Try a stranger's oven")
+  friend = open_tab(tab.address(), browser: "friend")
+  play(tab, "LLRR VVPP")
+  play(friend, "LLRR VVPP")
+  expect friend.texts(css(".notebook")) == tab.texts(css(".notebook"))
+  tab.click("Ovens")
+  expect tab.texts(css(".oven-list li:nth-child(11) .name")) == friend.texts(css(".story h2"))
+}
+
+test "bricking an oven up asks first, and forgets only that oven" {
+  tab = open_tab("/?oven=2")
+  play(tab, "L")
+  tab.visit("/?oven=1")
+  match_first_oven(tab)
+  tab.click("Ovens")
+  tab.click("Brick this one up again")
+  tab.click("Cancel")
+  expect tab.count(css(".wall.is-open")) == 1
+  tab.click("Brick this one up again")
+  tab.click("Brick it up")
+  expect tab.count(css(".wall.is-open")) == 0 and tab.count(css(".model .unknown")) == 2
+  tab.visit("/?oven=2")
+  expect tab.count(css(".line")) == 1
+}
+
+test "two tabs take turns at one oven without losing a move" {
+  (one, other) = (open_tab("/"), open_tab("/"))
+  for _ in 0..2 {
+    play(one, "L")
+    play(other, "R")
+  }
+
+  expect one.texts(css(".slate .tally")) == ["A B C D"]
+  match_first_oven(other)
+  play(one, "L")
+  expect other.texts(css(".count strong")) == ["1 move"]
+}
