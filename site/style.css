@@ -21,6 +21,8 @@ h2, h3 { font-family: var(--font-heading); }
 
 .top-bar { display: flex; align-items: center; gap: 0.25rem; min-height: 3.25rem; }
 .top-bar h1 { margin: 0 auto 0 0; font-size: clamp(1.05rem, 4.4vw, 1.5rem); color: var(--brass); }
+.top-bar p { flex: 1; margin: 0 1rem; font: italic 1rem var(--font-heading); color: #bfa988; }
+.top-bar button { color: var(--cream); }
 
 .story {
   display: flex;
@@ -52,3 +54,18 @@ h2, h3 { font-family: var(--font-heading); }
 
 .paper button:not(.plain, .primary) { border: 1px solid #38261a44; background: #fff9ec; color: var(--ink); }
 .paper button:not(.plain, .primary):hover:enabled { border-color: var(--ink); }
+
+@media (max-width: 1100px) {
+  .top-bar p { display: none; }
+  .study { grid-template-columns: minmax(0, 1fr) 16rem; }
+  .study > :last-child { grid-column: 1 / -1; }
+}
+
+@media (max-width: 820px) {
+  .delivery { grid-template-columns: minmax(0, 1fr); gap: 1rem; }
+}
+
+@media (max-width: 680px) {
+  .study { grid-template-columns: minmax(0, 1fr); gap: 1rem; }
+  .story { margin-bottom: 0.4rem; font-size: 0.9rem; }
+}

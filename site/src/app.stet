@@ -2,8 +2,9 @@
 import icons { Icon }
 import widgets/dialog
 import widgets/toasts
-import widgets/tooltips
 import ./game
+import ./guide { Help, PartsKey }
+import ./keys
 import ./notebook { Notebook }
 import ./oven_list { OvenList }
 import ./oven_panel { OvenPanel }
@@ -12,20 +13,27 @@ import ./workbench { Workbench }
 
 view Page() {
   var is_choosing = false
+  var is_reading_help = false
 
-  <div class="bakery dark">
+  <div class="bakery dark" on.keydown={keys.press(event)}>
     <title>"{game.puzzle.name} · Behind the Oven Door"</title>
     <header class="top-bar">
       <h1>"Behind the Oven Door"</h1>
-      <button class="ghost" on.click={@is_choosing = true}>
-        <Icon name={icons.layout_grid}/>"Ovens"
+      <p>"Work out what's behind the wall, build a model to match, and fill an order."</p>
+      <button class="ghost" aria-label="Ovens" on.click={@is_choosing = true}>
+        <Icon name={icons.layout_grid}/>
+        <span class="wide-only">"Ovens"</span>
+      </button>
+      <button class="ghost" aria-label="How to play" on.click={@is_reading_help = true}>
+        <Icon name={icons.book_open}/>
+        <span class="wide-only">"How to play"</span>
       </button>
     </header>
     <Bakery key={game.number}/>
     if @is_choosing { <OvenList on.close={@is_choosing = false}/> }
+    if @is_reading_help { <Help on.close={@is_reading_help = false}/> }
     <dialog.ConfirmDialog/>
     <toasts.ToastList/>
-    <tooltips.Tooltips/>
   </div>
 }
 
@@ -44,5 +52,6 @@ view Bakery() {
         <Workbench/>
       }
     </div>
+    <PartsKey kinds={game.puzzle.kit.kinds}/>
   </main>
 }

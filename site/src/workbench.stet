@@ -75,7 +75,6 @@ view PartChooser(bay: Bay) {
         <button
           aria-label="{@name} {kind.name}"
           aria-pressed={@choice.kind == kind}
-          data-tip={words.explain_kind(kind)}
           on.click={game.choose_kind(bay, kind)}
         >
           {words.kind_name(kind)}

@@ -1,0 +1,31 @@
+import test_tabs { css, open_tab }
+import ./helpers { first_recipe, match_first_oven, play }
+
+with test_tabs
+
+test "the arrow keys make the four moves, and Z can't erase an experiment" {
+  tab = open_tab("/")
+  for name in ["left", "right", "up", "down", "z"] { tab.press(name) }
+  expect tab.texts(css(".jotting")) == ["in, left", "in, right", "lever", "out, brown 2"]
+}
+
+test "Z undoes a move of a delivery, until it's delivered" {
+  tab = open_tab("/")
+  match_first_oven(tab)
+  for name in ["left", "down", "z"] { tab.press(name) }
+  expect tab.texts(css(".count strong")) == ["1 move"]
+  tab.press("z")
+  play(tab, first_recipe)
+  for name in ["z", "up"] { tab.press(name) }
+  expect tab.texts(css(".count strong")) == ["9 moves"]
+}
+
+test "keys don't reach the oven from the instructions" {
+  tab = open_tab("/")
+  tab.click("How to play")
+  tab.press("left")
+  tab.click("Back to the oven")
+  expect tab.count(css(".line")) == 0
+  tab.press("left")
+  expect tab.count(css(".line")) == 1
+}
