@@ -16,7 +16,7 @@ body { background: radial-gradient(ellipse at 28% 55%, #3a2113, #190f0a 70%) fix
 h2, h3 { font-family: var(--font-heading); }
 
 .bakery { min-height: 100dvh; background: none; }
-.bakery > :is(header, main) { max-width: 96rem; margin-inline: auto; padding-inline: clamp(0.75rem, 2vw, 1.75rem); }
+.bakery > :is(header, main) { max-width: 108rem; margin-inline: auto; padding-inline: clamp(0.75rem, 2vw, 1.75rem); }
 .bakery > main { padding-bottom: 1.5rem; }
 
 .top-bar { display: flex; align-items: center; gap: 0.25rem; min-height: 3.25rem; }
@@ -34,7 +34,7 @@ h2, h3 { font-family: var(--font-heading); }
   border-top: 1px solid #fbeed622;
 }
 
-.story h2 { margin: 0; font-size: 1.35rem; color: var(--cream); }
+.story h2 { margin: 0; font-size: 1.35rem; outline: none; color: var(--cream); }
 .story p { margin: 0; color: #d3bf9f; }
 
 .study {
@@ -46,7 +46,8 @@ h2, h3 { font-family: var(--font-heading); }
 /* The oven grows with the window's height, as far as leaves its buttons in view. */
 .delivery {
   display: grid;
-  grid-template-columns: minmax(0, max(34rem, (100dvh - 14rem) * 1.34)) minmax(23rem, 32rem);
+  grid-template-columns: minmax(0, max(34rem, (100dvh - 14rem) * 1.27)) minmax(23rem, 32rem);
+  justify-content: center;
   gap: 2rem;
 }
 

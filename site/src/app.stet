@@ -40,18 +40,21 @@ view Page() {
 view Bakery() {
   <main>
     <hgroup class="story">
-      <h2>{game.puzzle.name}</h2>
+      <h2 id="oven-name" tabindex="-1">{game.puzzle.name}</h2>
       <p>{game.puzzle.story}</p>
     </hgroup>
     <div class={if game.is_matched { "delivery" } else { "study" }}>
       <OvenPanel/>
       if game.is_matched {
-        <Ticket/>
+        <div>
+          <Ticket/>
+          <PartsKey kinds={game.puzzle.kit.kinds} mechanism={game.puzzle.blueprint.mechanism}/>
+        </div>
       } else {
         <Notebook/>
         <Workbench/>
       }
     </div>
-    <PartsKey kinds={game.puzzle.kit.kinds}/>
+    if not game.is_matched { <PartsKey kinds={game.puzzle.kit.kinds}/> }
   </main>
 }

@@ -23,8 +23,11 @@ pub view BakerButtons() {
 }
 
 fn submit() {
-  if game.submit_model() == :shown_up {
-    toasts.show("Not quite. The baker has run a batch that shows why.", kind: :warning)
+  match game.submit_model() {
+    // On a phone, this also brings the falling wall into view.
+    :matched => Window.focus("oven-name")
+    :shown_up => toasts.show("Not quite. The baker has run a batch that shows why.", kind: :warning)
+    :not_ready => {}
   }
 }
 

@@ -16,7 +16,8 @@ test "a whole model follows the player's moves" {
   expect verdict(tab) == "Choose a part for each bay, and your model will run beside the oven."
   expect tab.count(css(".model .loaf")) == 0
   fit(tab, "Right", "chute", 2)
-  expect verdict(tab) == "Your model agrees with your notes so far."
+  expect verdict(tab)
+    == "Your model fits your notes, but so do 15 other ovens. A wrong guess costs a star."
   expect tab.count(css(".line .agrees")) == 3
 
   // A is at the bottom of the rack with B on it, and C is at the foot of the chute.
@@ -27,6 +28,10 @@ test "a whole model follows the player's moves" {
   expect tab.count(css(".model .current.from-left")) == 1
   play(tab, "V")
   expect tab.count(css(".model .current.from-right")) == 1
+  play(tab, "L RR P")
+  expect verdict(tab).starts_with("Your model fits your notes, but so does 1 other oven.")
+  play(tab, "VP")
+  expect verdict(tab) == "Your model fits your notes, and no other oven does."
 }
 
 test "a wrong model stops at the first note that it can't explain, even in an old batch" {

@@ -11,6 +11,7 @@
 .parts-key li { display: flex; align-items: center; gap: 0.7rem; max-width: 30rem; margin: 0; }
 .parts-key svg { flex: none; width: 3.4rem; }
 .parts-key p { margin: 0; font-size: 0.87rem; color: #d3bf9f; }
+.lever { fill: none; stroke: var(--brass); stroke-width: 6; stroke-linecap: round; }
 strong { color: var(--cream); }
 
 .help { width: 42rem; max-width: calc(100vw - 1.5rem); }

@@ -4,11 +4,21 @@ import widgets/shortcuts
 import ./keys
 import ./picture/loaves { LoafBadge }
 import ./picture/parts { PartShape }
-import ./rules/blueprint { Kind, Part }
+import ./rules/blueprint { Kind, Mechanism, Part }
 import ./words
 
-pub view PartsKey(kinds: [Kind]) {
+// The key explains the mechanism too, once that's known.
+pub view PartsKey(kinds: [Kind], mechanism: Mechanism? = none) {
   <ul class="parts-key" aria-label="The parts">
+    if mechanism is some(known) {
+      <li>
+        <svg viewBox="-70 -66 140 132" aria-hidden="true">
+          <path class="lever" d="M -40 50 H 20 M -10 50 L 28 -22"/>
+          <circle class="lever" cx="35" cy="-36" r="14"/>
+        </svg>
+        <p><strong>"{words.mechanism_name(known)}. "</strong>{words.explain_mechanism(known)}</p>
+      </li>
+    }
     for kind in kinds {
       <li>
         <svg viewBox="-70 -66 140 132" aria-hidden="true">

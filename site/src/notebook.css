@@ -1,4 +1,4 @@
-.notebook { display: flex; flex-direction: column; rotate: 0.3deg; }
+.notebook { display: flex; flex-direction: column; }
 
 header { display: flex; align-items: center; justify-content: space-between; padding: 0.6rem 0.75rem; }
 h3 { margin: 0; font-size: 1.15rem; }

@@ -23,6 +23,7 @@
 .moves button:hover:enabled { border-color: var(--brass); background: #553a23; }
 
 @media (max-width: 560px) {
+  .oven-panel > :global(svg) { width: calc(100% + 1.2rem); max-width: none; margin-inline: -0.6rem; }
   .report { min-height: 2.5em; font-size: 0.95rem; }
   .moves button { flex-direction: column; gap: 0.1rem; height: auto; padding: 0.4rem 0; font-size: 0.8rem; }
 }

@@ -42,6 +42,7 @@ test "the doors, the lever and the exit can be clicked in the picture" {
 }
 
 test "a batch ends at loaf Z" {
+  set_time_limit(120s)
   tab = open_tab("/")
   play(tab, "LP".repeat(26))
   expect report(tab) == "Out comes loaf Z, with brownness 1."

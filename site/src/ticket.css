@@ -1,7 +1,7 @@
-.ticket { display: grid; gap: 0.8rem; align-self: start; padding: 1.1rem 1.3rem 1.2rem; rotate: 0.4deg; }
+.ticket { display: grid; gap: 0.8rem; align-self: start; padding: 1.1rem 1.3rem 1.2rem; }
 
 .matched { margin: 0 0 0.2rem; font-size: 0.85rem; font-weight: 700; color: #2f6f3a; }
-h3 { margin: 0; font-size: 1.3rem; outline: none; }
+h3 { margin: 0; font-size: 1.3rem; }
 ol { margin: 0; padding: 0; list-style: none; }
 
 .wishes { display: flex; gap: 0.35rem; }

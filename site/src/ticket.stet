@@ -16,7 +16,7 @@ pub view Ticket() {
   <section class="ticket paper light" aria-label="The order">
     <header>
       <p class="matched">"That's the oven! Now put it to work."</p>
-      <h3 tabindex="-1" autofocus>"{game.puzzle.customer} would like, in this order"</h3>
+      <h3>"{game.puzzle.customer} would like, in this order"</h3>
     </header>
     <ol class="wishes">
       for place, wish in game.order.wishes key place { <WishCard place={place} wish={wish}/> }
@@ -96,6 +96,8 @@ fn advice(hint: Hint?) -> Text {
     some(:next(move)) => "The baker's next move: {words.move_name(move).lower_ascii()}."
     some(:go_back(count)) => "It can't be done from here. Undo {count.with_noun("move", "moves")}."
     none if game.status == :spoiled => complaint()
+    none if game.puzzle.fussy_count > 0 =>
+      "A loaf's tag is its brownness now. The pull that brings it out adds one more."
     none => "The dough goes in alphabetically, so the oven has to do the shuffling."
   }
 }

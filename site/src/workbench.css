@@ -24,7 +24,7 @@ h3 { margin: 0; font-size: 1.15rem; }
 .mechanisms { display: grid; grid-template-columns: repeat(3, 1fr); }
 
 .options button {
-  flex: 1;
+  flex: 1 1 auto;
   min-width: 1.85rem;
   height: auto;
   min-height: 1.85rem;
@@ -37,7 +37,7 @@ h3 { margin: 0; font-size: 1.15rem; }
 }
 
 .options button:hover { background: #2b5580; }
-.options button[aria-pressed="true"] { border-color: #e6f0fb; background: #e6f0fb; color: #12283f; font-weight: 700; }
+.options button[aria-pressed="true"] { border-color: #e6f0fb; background: #e6f0fb; color: #12283f; }
 
 .explanation { min-height: 2.6em; margin: 0 0 0 3.4rem; font-size: 0.8rem; line-height: 1.3; color: #c3d9ef; }
 
@@ -59,4 +59,11 @@ h3 { margin: 0; font-size: 1.15rem; }
 
 @media (pointer: coarse) {
   .options button { min-height: 2.5rem; }
+}
+
+@media (max-width: 440px) {
+  .workbench { padding-inline: 0.6rem; }
+  .chooser { font-size: 0.75rem; }
+  .holds { display: none; }
+  .options button { padding: 0 0.15rem; }
 }

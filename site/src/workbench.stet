@@ -41,7 +41,7 @@ fn verdict() -> Text {
     return "Choose a part for each bay, and your model will run beside the oven."
   }
 
-  batch = comparison.faulty_batch else return "Your model agrees with your notes so far."
+  batch = comparison.faulty_batch else return agreement(game.suspect_count - 1)
   mistake = comparison.disagreement_in(batch) else panic("a faulty batch has a disagreement")
   written = game.batch_notes[batch]
   moment = words.moment(written[..mistake.index])
@@ -94,4 +94,10 @@ view PartChooser(bay: Bay) {
       }
     </div>
   </div>
+}
+
+fn agreement(rivals: Int) -> Text {
+  if rivals == 0 { return "Your model fits your notes, and no other oven does." }
+  others = "Your model fits your notes, but so {if rivals == 1 { "does" } else { "do" }} {rivals.with_noun("other oven", "other ovens")}."
+  if game.study.had_help { others } else { "{others} A wrong guess costs a star." }
 }

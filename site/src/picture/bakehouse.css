@@ -33,7 +33,7 @@
 .string { fill: none; stroke: #d8c39b; stroke-width: 2; }
 .slate rect { fill: #23282a; stroke: #8a5c2e; stroke-width: 7; }
 .slate text { font: italic 19px var(--font-heading); text-anchor: middle; fill: #c9cfc8; }
-.slate .tally { font: 700 22px var(--font-heading); fill: #fffaf0; }
+.slate .tally { font: 700 21px var(--font-heading); word-spacing: 2px; fill: #fffaf0; }
 
 .handle { cursor: pointer; }
 .handle:hover .surround { stroke: #e2c795; }

@@ -25,7 +25,7 @@ pub view Bakehouse(scene: Scene, is_open: Bool, on.play: Move) {
     "A brick oven, with two doors, a lever and an exit"
   }
 
-  <svg class="bakehouse" viewBox="20 0 740 550" role="img" aria-label={@label}>
+  <svg class="bakehouse" viewBox="44 0 702 550" role="img" aria-label={@label}>
     <Lighting/>
     <rect x="68" y="60" width="624" height="408" fill="url(#glow)"/>
     if is_open { <Works draft={@draft} oven={scene.oven}/> }
@@ -86,7 +86,7 @@ view Slate(oven: Oven) {
     <path class="string" d="M -80 -44 L 0 -82 L 80 -44"/>
     <circle class="knob" cy="-82" r="4"/>
     <rect x="-140" y="-46" width="280" height="96" rx="5"/>
-    <text y="-13">"Somewhere inside"</text>
+    <text y="-13">"In the oven"</text>
     <text class="tally" y="25">
       if @inside.is_empty() { "nothing" } else { {@inside.map(mark => letter(mark)).join(" ")} }
     </text>

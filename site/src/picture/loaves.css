@@ -13,6 +13,10 @@ text { font: 700 18px var(--font-heading); text-anchor: middle; fill: #301604; }
 .flight { pointer-events: none; }
 .vanishes { opacity: 0; }
 
+@media (max-width: 560px) {
+  .timer > *, .brownness { scale: 1.25; transform-box: fill-box; transform-origin: center; }
+}
+
 @media (prefers-reduced-motion: no-preference) {
   .route { animation: travel var(--move-time) ease-in-out; }
   .appears { animation: appear var(--move-time); }

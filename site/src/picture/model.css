@@ -4,6 +4,7 @@
   --chamber: #15304c;
   display: block;
   width: 100%;
+  max-height: 21rem;
   user-select: none;
 }
 

@@ -27,7 +27,7 @@ const trapdoor_kit = Kit { ..full_kit, mechanisms: Mechanism.all.filter(each => 
 pub const lessons: List<Puzzle> = [
   Puzzle {
     name: "The Apprentice",
-    story: "A rack or a chute waits behind each door. Push a few loaves in, and see which comes back first.",
+    story: "A rack or a chute hides behind each door. Push loaves in, see which comes back first, and set your model to match.",
     customer: "The milkman",
     kit: first_kit,
     blueprint: Blueprint(:flap, rack(3), chute(2)),
@@ -104,7 +104,7 @@ pub const lessons: List<Puzzle> = [
   Puzzle {
     name: "The Grandmother",
     story: "The oldest oven in town. The bakery was built around her, and she explains nothing.",
-    customer: "The mayor's wedding",
+    customer: "The mayor's daughter",
     kit: full_kit,
     blueprint: Blueprint(:rocker, turntable(3), rack(4), middle: turntable(3)),
     tray_size: 6,

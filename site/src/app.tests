@@ -1,0 +1,30 @@
+import test_tabs { css, open_tab, wait }
+import ./helpers { fit, play }
+
+with test_tabs
+
+test "the fullest screens fit a small phone" {
+  set_time_limit(120s)
+  tab = open_tab("/?oven=10")
+  tab.resize(360, 740)
+  tab.click("Rocker")
+  fit(tab, "Left", "turntable", 3)
+  fit(tab, "Middle", "turntable", 3)
+  fit(tab, "Right", "rack", 4)
+  play(tab, "L")
+  expect not tab.overflows_horizontally(css("html"))
+  expect not tab.overflows_horizontally(css(".workbench"))
+  tab.click("This is the oven")
+  wait(2s)
+  expect tab.count(css(".wishes li")) == 6
+  expect not tab.overflows_horizontally(css("html"))
+}
+
+test "the notebook keeps its latest line in view" {
+  set_time_limit(120s)
+  tab = open_tab("/")
+  tab.resize(390, 800)
+  for _ in 0..10 { tab.press("up") }
+  (pages, line) = (tab.bounding_box(css(".pages")), tab.bounding_box(css("li:last-child > .line")))
+  expect pages.y < line.y and line.y + line.height <= pages.y + pages.height
+}
