@@ -23,6 +23,7 @@ h2, h3 { font-family: var(--font-heading); }
 .top-bar h1 { margin: 0 auto 0 0; font-size: clamp(1.05rem, 4.4vw, 1.5rem); color: var(--brass); }
 .top-bar p { flex: 1; margin: 0 1rem; font: italic 1rem var(--font-heading); color: #bfa988; }
 .top-bar button { color: var(--cream); }
+.top-bar button:not(:hover) { background: none; }
 
 .story {
   display: flex;

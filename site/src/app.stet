@@ -8,6 +8,7 @@ import ./keys
 import ./notebook { Notebook }
 import ./oven_list { OvenList }
 import ./oven_panel { OvenPanel }
+import ./sound
 import ./ticket { Ticket }
 import ./workbench { Workbench }
 
@@ -27,6 +28,14 @@ view Page() {
       <button class="ghost" aria-label="How to play" on.click={@is_reading_help = true}>
         <Icon name={icons.book_open}/>
         <span class="wide-only">"How to play"</span>
+      </button>
+      <button
+        class="ghost icon"
+        aria-label="Sound"
+        aria-pressed={sound.is_on}
+        on.click={sound.toggle()}
+      >
+        <Icon name={if sound.is_on { icons.volume_2 } else { icons.volume_x }}/>
       </button>
     </header>
     <Bakery key={game.number}/>

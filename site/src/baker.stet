@@ -4,6 +4,7 @@ import widgets/dialog
 import widgets/toasts
 import ./comparison
 import ./game
+import ./sound
 import ./words
 
 pub view BakerButtons() {
@@ -24,8 +25,11 @@ pub view BakerButtons() {
 
 fn submit() {
   match game.submit_model() {
-    // On a phone, this also brings the falling wall into view.
-    :matched => Window.focus("oven-name")
+    :matched => {
+      // On a phone, this also brings the falling wall into view.
+      Window.focus("oven-name")
+      sound.falling_bricks()
+    }
     :shown_up => toasts.show("Not quite. The baker has run a batch that shows why.", kind: :warning)
     :not_ready => {}
   }

@@ -11,6 +11,7 @@ import ./rules/oven { Move, Oven }
 import ./rules/progress { Progress }
 import ./rules/puzzles { OvenNumber, lessons }
 import ./rules/study { Verdict }
+import ./sound
 
 data Saved { ovens: Map<OvenNumber, Progress> = Map() }
 Saved is Json
@@ -67,8 +68,11 @@ fn change<R: Owned>(make_change: pure fn(edit Progress) -> R) -> R {
 }
 
 pub fn play(move: Move) {
+  if @status != :under_way { return }
   wanted = @order
   change(it => it.play(wanted, move))
+  if @scene.latest is some(step) { sound.accompany(step.outcome) }
+  if @status == :delivered { sound.shop_bell() }
 }
 
 pub fn start_batch() { change(it => it.study.start_batch()) }
