@@ -56,10 +56,16 @@ pub live suspect_count = @suspects.count(suspect => fits(suspect, @batch_notes))
 
 pub live status = @progress.delivery.status(@order)
 
-pub live scene = if @is_matched {
-  Scene(@order.after([]), @progress.delivery.attempts)
-} else {
-  Scene(Oven(@puzzle.blueprint, batch_size), @study.current.moves)
+pub live scene = {
+  attempts = @progress.delivery.attempts
+  if not @is_matched {
+    Scene(Oven(@puzzle.blueprint, batch_size), @study.current.moves)
+  } else if @progress.delivery.was_just_undone {
+    // The oven stands still, or the move before would seem to be made again.
+    Scene { oven: @order.after(attempts), beat: attempts.size }
+  } else {
+    Scene(@order.after([]), attempts)
+  }
 }
 
 fn change<R: Owned>(make_change: pure fn(edit Progress) -> R) -> R {

@@ -79,12 +79,17 @@ view Corrections() {
     @hint = none
   }
 
-  <p class="advice" class.is-spoiled={game.status == :spoiled} role="status">{advice(@hint)}</p>
+  <p class="advice" class.is-spoiled={game.status == :spoiled} role="status">
+    {advice(if game.progress.delivery.had_hint { @hint } else { none })}
+  </p>
   <div class="buttons">
     <button disabled={not @has_begun} on.click={game.undo()}>
       <Icon name={icons.undo_2}/>"Undo"
     </button>
-    <button disabled={not @has_begun} on.click={game.restart_delivery()}>
+    <button
+      disabled={not @has_begun and not game.progress.delivery.had_hint}
+      on.click={game.restart_delivery()}
+    >
       <Icon name={icons.rotate_ccw}/>"Start over"
     </button>
     <button on.click={@hint = game.take_hint()}><Icon name={icons.lightbulb}/>"Hint"</button>

@@ -1,5 +1,5 @@
 import test_tabs { BrowserTab, css, open_tab }
-import ./helpers { first_recipe, fit, match_first_oven, play }
+import ./helpers { first_recipe, fit, match_first_oven, play, report }
 
 with test_tabs
 
@@ -51,6 +51,8 @@ test "a wrong loaf stops the delivery until it's undone" {
   tab.click(css(".bakehouse .load_left"))
   tab.click("Undo")
   expect tab.texts(css(".count strong")) == ["1 move"]
+  expect report(tab) == "That move is taken back."
+  expect tab.texts(css(".bakehouse .is-inside .loaf")) == ["A"]
   play(tab, "LRP LPP VP")
   expect stars(tab) == [true, true, true]
 }
@@ -75,4 +77,13 @@ test "a wrong guess costs the first star" {
   tab.click("This is the oven")
   match_first_oven(tab)
   expect stars(tab) == [false, false, false]
+}
+
+test "starting over gives another chance at par, even after a hint on the first move" {
+  tab = open_first_order()
+  tab.click("Hint")
+  tab.click("Start over")
+  expect shown_advice(tab).starts_with("The dough goes in alphabetically")
+  play(tab, first_recipe)
+  expect stars(tab) == [true, true, true]
 }

@@ -5,6 +5,7 @@
   display: block;
   width: 100%;
   max-height: 21rem;
+  overflow: visible;
   user-select: none;
 }
 

@@ -24,7 +24,4 @@ text { font-family: var(--font-heading); text-anchor: middle; fill: var(--line);
 
 @media (prefers-reduced-motion: no-preference) {
   .blade, .beam { transition: rotate calc(var(--move-time) * 0.6) ease-out; }
-  .current { animation: flow 1s linear infinite; }
 }
-
-@keyframes flow { to { stroke-dashoffset: -12; } }

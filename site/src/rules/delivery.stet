@@ -3,8 +3,12 @@ import ./order { Order, is_filled, is_on_track }
 import ./oven { Move }
 import ./solver
 
-// `attempts` includes those that the oven turned down, which aren't counted as moves.
-pub data Delivery { attempts: List<Move> = [], had_hint: Bool = false }
+pub data Delivery {
+  // This includes those that the oven turned down, which aren't counted as moves.
+  attempts: List<Move> = [],
+  had_hint: Bool = false,
+  was_just_undone: Bool = false,
+}
 
 pub type Status = under_way | spoiled | delivered
 
@@ -21,12 +25,14 @@ pub fn Delivery.moves(self, order: Order) -> List<Move> {
 
 // Once a tray is delivered or spoiled, there's nothing more to do with it but go back.
 pub fn Delivery.play(edit self, order: Order, move: Move) {
-  if @status(order) == :under_way { @attempts.push(move) }
+  if @status(order) != :under_way { return }
+  @attempts.push(move)
+  @was_just_undone = false
 }
 
 pub fn Delivery.undo(edit self, order: Order) {
   @attempts = @moves(order)
-  _ = @attempts.pop()
+  @was_just_undone = @attempts.pop() is not none
 }
 
 pub type Hint = next(Move) | go_back(moves: Int)
