@@ -37,6 +37,12 @@ pub type Oven {
   // This has an entry for each loaf that has been loaded, at the index of its mark.
   pub readonly brownness: List<Int> = [],
 }
+  // The compartments are those of the blueprint.
+  claim every bay: Bay {
+    part = @blueprint.part(bay)
+    built = if bay == :left { @left } else if bay == :right { @right } else { @middle }
+    built.capacity == (part?.capacity else 0) and (part is none or built.kind == part?.kind)
+  }
   // Each loaf that has been loaded is in exactly one place, and no other loaf is anywhere.
   claim every mark: Mark {
     @left.loaves.count_of(mark)
@@ -47,7 +53,7 @@ pub type Oven {
   }
 
 pub fn Oven.new(blueprint: Blueprint, batch_size: Int) -> Oven {
-  claim result.loaded() == 0
+  claim result.loaded() == 0 and result.blueprint == blueprint
 
   Oven {
     blueprint,
@@ -78,6 +84,7 @@ pub fn Oven.outlet(self) -> Bay {
 // This is the only way for other files to change an oven.
 pub fn Oven.play(edit self, move: Move) -> ignorable Outcome {
   spec before = old self
+  claim @blueprint == before.blueprint and @batch_size == before.batch_size
 
   // A door refuses a loaf, and the lever jams, exactly when the loaf is bound for a full
   // compartment. Whatever isn't a move disturbs nothing.
