@@ -1,11 +1,11 @@
-import test_tabs { css, open_tab, wait }
-import ./helpers { fit, play }
+import test_tabs { css, wait }
+import ./helpers { fit, match_first_oven, open_bakery, play }
 
 with test_tabs
 
 test "the fullest screens fit a small phone" {
   set_time_limit(120s)
-  tab = open_tab("/?oven=10")
+  tab = open_bakery(address: "/?oven=10")
   tab.resize(360, 740)
   tab.click("Rocker")
   fit(tab, "Left", "turntable", 3)
@@ -22,9 +22,24 @@ test "the fullest screens fit a small phone" {
 
 test "the notebook keeps its latest line in view" {
   set_time_limit(120s)
-  tab = open_tab("/")
+  tab = open_bakery()
   tab.resize(390, 800)
   for _ in 0..10 { tab.press("up") }
   (pages, line) = (tab.bounding_box(css(".pages")), tab.bounding_box(css("li:last-child > .line")))
   expect pages.y < line.y and line.y + line.height <= pages.y + pages.height
+}
+
+test "a save that can't be read starts a new game" {
+  tab = open_bakery()
+  tab.store(:local, "bakery", `{"ovens":[[1,{"study":{"draft":{"left":{"capacity":9}}}}]]}`)
+  tab.reload()
+  play(tab, "L")
+  expect tab.texts(css(".jotting")) == ["in, left"]
+}
+
+test "clicking about at random never breaks the page" {
+  set_time_limit(120s)
+  tab = open_bakery()
+  if each(false, true) { match_first_oven(tab) }
+  tab.run_random_steps(60)
 }

@@ -1,10 +1,10 @@
-import test_tabs { css, open_tab }
-import ./helpers { fit, match_first_oven, play }
+import test_tabs { css }
+import ./helpers { fit, match_first_oven, open_bakery, play }
 
 with test_tabs
 
 test "the wall comes down when the model matches, and not before" {
-  tab = open_tab("/")
+  tab = open_bakery()
   expect tab.count(css(".bakehouse .works")) == 0 and tab.count(css(".wall.is-open")) == 0
   match_first_oven(tab)
   expect tab.count(css(".wall.is-open")) == 1
@@ -13,7 +13,7 @@ test "the wall comes down when the model matches, and not before" {
 }
 
 test "a model can't be handed in while it's unfinished, or at odds with the notes" {
-  tab = open_tab("/")
+  tab = open_bakery()
   fit(tab, "Left", "chute", 3)
   expect tab.is_disabled("This is the oven")
   fit(tab, "Right", "chute", 2)
@@ -23,7 +23,7 @@ test "a model can't be handed in while it's unfinished, or at odds with the note
 }
 
 test "a wrong model is answered with a batch in the notebook" {
-  tab = open_tab("/")
+  tab = open_bakery()
   play(tab, "L")
   fit(tab, "Left", "rack", 3)
   fit(tab, "Right", "chute", 3)
@@ -36,7 +36,7 @@ test "a wrong model is answered with a batch in the notebook" {
 }
 
 test "the baker reveals a piece at a time, once the player has agreed to the price" {
-  tab = open_tab("/")
+  tab = open_bakery()
   tab.click("Reveal a piece")
   tab.press("escape")
   expect tab.count(css(".model .unknown")) == 2

@@ -1,5 +1,5 @@
-import test_tabs { BrowserTab, css, open_tab }
-import ./helpers { fit, play }
+import test_tabs { BrowserTab, css }
+import ./helpers { fit, open_bakery, play }
 
 with test_tabs
 
@@ -10,7 +10,7 @@ fn spot(tab: BrowserTab, letter: Str) -> Text? {
 }
 
 test "a whole model follows the player's moves" {
-  tab = open_tab("/")
+  tab = open_bakery()
   fit(tab, "Left", "rack", 3)
   play(tab, "LLR")
   expect verdict(tab) == "Choose a part for each bay, and your model will run beside the oven."
@@ -35,7 +35,7 @@ test "a whole model follows the player's moves" {
 }
 
 test "a wrong model stops at the first note that it can't explain, even in an old batch" {
-  tab = open_tab("/")
+  tab = open_bakery()
   play(tab, "P LL P P")
   tab.click("New batch")
   play(tab, "R")
@@ -53,7 +53,7 @@ test "a wrong model stops at the first note that it can't explain, even in an ol
 }
 
 test "picking a line winds the model back, until the next move" {
-  tab = open_tab("/")
+  tab = open_bakery()
   fit(tab, "Left", "rack", 3)
   fit(tab, "Right", "chute", 2)
   play(tab, "LRL")

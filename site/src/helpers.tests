@@ -1,6 +1,13 @@
-import test_tabs { BrowserTab, css }
+import test_tabs { BrowserTab, css, open_tab }
 import ./rules/oven { spell }
 import ./words { move_name }
+
+// Sound is turned off, since only Chromium can play it, and the simulated browser is quicker.
+pub fn open_bakery(address: Str = "/", browser: Str = "player") -> BrowserTab {
+  tab = open_tab(address, browser: browser)
+  tab.store(:local, "muted", "true")
+  tab
+}
 
 // Presses the buttons for moves that are written as `spell` reads them.
 pub fn play(tab: BrowserTab, letters: Str) {

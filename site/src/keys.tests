@@ -1,16 +1,16 @@
-import test_tabs { css, open_tab }
-import ./helpers { first_recipe, match_first_oven, play }
+import test_tabs { css }
+import ./helpers { first_recipe, match_first_oven, open_bakery, play }
 
 with test_tabs
 
 test "the arrow keys make the four moves, and Z can't erase an experiment" {
-  tab = open_tab("/")
+  tab = open_bakery()
   for name in ["left", "right", "up", "down", "z"] { tab.press(name) }
   expect tab.texts(css(".jotting")) == ["in, left", "in, right", "lever", "out, brown 2"]
 }
 
 test "Z undoes a move of a delivery, until it's delivered" {
-  tab = open_tab("/")
+  tab = open_bakery()
   match_first_oven(tab)
   for name in ["left", "down", "z"] { tab.press(name) }
   expect tab.texts(css(".count strong")) == ["1 move"]
@@ -21,7 +21,7 @@ test "Z undoes a move of a delivery, until it's delivered" {
 }
 
 test "keys don't reach the oven from the instructions" {
-  tab = open_tab("/")
+  tab = open_bakery()
   tab.click("How to play")
   tab.press("left")
   tab.click("Back to the oven")

@@ -1,10 +1,10 @@
-import test_tabs { css, open_tab }
-import ./helpers { play }
+import test_tabs { css }
+import ./helpers { open_bakery, play }
 
 with test_tabs
 
 test "the notebook numbers the moves, but not the attempts that came to nothing" {
-  tab = open_tab("/")
+  tab = open_bakery()
   play(tab, "P RRR V P")
   expect tab.texts(css(".notebook .move-number")) == ["–", "1", "2", "–", "3", "4"]
   expect tab.texts(css(".notebook .loaf")) == ["A", "B", "C", "A"]
@@ -13,7 +13,7 @@ test "the notebook numbers the moves, but not the attempts that came to nothing"
 }
 
 test "each discovery halves the sixteen ovens that the first one could be" {
-  tab = open_tab("/")
+  tab = open_bakery()
   for (letters, expected) in [
     ("LL", "16 of 16 ovens fit your notes."),
     ("L", "8 of 16 ovens fit your notes."),
@@ -29,7 +29,7 @@ test "each discovery halves the sixteen ovens that the first one could be" {
 }
 
 test "a new batch accounts for the loaves left inside, and keeps what was learned" {
-  tab = open_tab("/")
+  tab = open_bakery()
   expect tab.is_disabled("New batch")
   play(tab, "LLL P V")
   tab.click("New batch")

@@ -1,10 +1,10 @@
-import test_tabs { css, open_tab }
-import ./helpers { first_recipe, fit, match_first_oven, play }
+import test_tabs { css }
+import ./helpers { first_recipe, fit, match_first_oven, open_bakery, play }
 
 with test_tabs
 
 test "a delivery leads to the next oven, where a later visit starts" {
-  tab = open_tab("/")
+  tab = open_bakery()
   match_first_oven(tab)
   play(tab, first_recipe)
   tab.click("Next oven")
@@ -18,7 +18,7 @@ test "a delivery leads to the next oven, where a later visit starts" {
 }
 
 test "each oven keeps its own notes and model" {
-  tab = open_tab("/")
+  tab = open_bakery()
   play(tab, "LL")
   fit(tab, "Left", "rack", 3)
   tab.click("Ovens")
@@ -33,15 +33,15 @@ test "each oven keeps its own notes and model" {
 }
 
 test "an address that names no oven opens the first" {
-  tab = open_tab("/?oven=" + each("0", "-3", "rye", "99999999999999999999"))
+  tab = open_bakery(address: "/?oven=" + each("0", "-3", "rye", "99999999999999999999"))
   expect tab.texts(css(".story h2")) == ["The Apprentice"]
 }
 
 test "a stranger's oven is the same for a friend, and is listed once it's been tried" {
-  tab = open_tab("/")
+  tab = open_bakery()
   tab.click("Ovens")
   tab.click("Try a stranger's oven")
-  friend = open_tab(tab.address(), browser: "friend")
+  friend = open_bakery(address: tab.address(), browser: "friend")
   play(tab, "LLRR VVPP")
   play(friend, "LLRR VVPP")
   expect friend.texts(css(".notebook")) == tab.texts(css(".notebook"))
@@ -50,7 +50,7 @@ test "a stranger's oven is the same for a friend, and is listed once it's been t
 }
 
 test "bricking an oven up asks first, and forgets only that oven" {
-  tab = open_tab("/?oven=2")
+  tab = open_bakery(address: "/?oven=2")
   play(tab, "L")
   tab.visit("/?oven=1")
   match_first_oven(tab)
@@ -66,7 +66,7 @@ test "bricking an oven up asks first, and forgets only that oven" {
 }
 
 test "two tabs take turns at one oven without losing a move" {
-  (one, other) = (open_tab("/"), open_tab("/"))
+  (one, other) = (open_bakery(), open_bakery())
   for _ in 0..2 {
     play(one, "L")
     play(other, "R")

@@ -1,12 +1,12 @@
-import test_tabs { css, open_tab }
-import ./helpers { play, report }
+import test_tabs { css }
+import ./helpers { open_bakery, play, report }
 
 with test_tabs
 
 // The first oven has a flap, with a rack of three on the left and a chute of two on the right.
 
 test "each attempt is reported" {
-  tab = open_tab("/")
+  tab = open_bakery()
   for (letter, expected) in [
     ("P", "Nothing comes out."),
     ("R", "Loaf A goes in at the right door."),
@@ -22,7 +22,7 @@ test "each attempt is reported" {
 }
 
 test "pulled loaves cool on the board in order, and those inside can't be seen" {
-  tab = open_tab("/")
+  tab = open_bakery()
   play(tab, "LLL PP R V")
   expect tab.texts(css(".bakehouse .is-cooling .loaf")) == ["B", "C"]
   expect tab.texts(css(".bakehouse .brownness")) == ["3", "1"]
@@ -33,7 +33,7 @@ test "pulled loaves cool on the board in order, and those inside can't be seen" 
 }
 
 test "the doors, the lever and the exit can be clicked in the picture" {
-  tab = open_tab("/")
+  tab = open_bakery()
   for handle in [".load_left", ".load_right", ".lever", ".exit"] {
     tab.click(css(".bakehouse {handle}"))
   }
@@ -43,7 +43,7 @@ test "the doors, the lever and the exit can be clicked in the picture" {
 
 test "a batch ends at loaf Z" {
   set_time_limit(120s)
-  tab = open_tab("/")
+  tab = open_bakery()
   play(tab, "LP".repeat(26))
   expect report(tab) == "Out comes loaf Z, with brownness 1."
   play(tab, "L")

@@ -1,10 +1,10 @@
-import test_tabs { BrowserTab, css, open_tab }
-import ./helpers { first_recipe, fit, match_first_oven, play, report }
+import test_tabs { BrowserTab, css }
+import ./helpers { first_recipe, fit, match_first_oven, open_bakery, play, report }
 
 with test_tabs
 
 fn open_first_order() -> BrowserTab {
-  tab = open_tab("/")
+  tab = open_bakery()
   play(tab, "LR")
   match_first_oven(tab)
   tab
@@ -71,7 +71,7 @@ test "a hint says what to do next or how far to go back, and costs the star for 
 }
 
 test "a wrong guess costs the first star" {
-  tab = open_tab("/")
+  tab = open_bakery()
   fit(tab, "Left", "rack", 2)
   fit(tab, "Right", "rack", 2)
   tab.click("This is the oven")
@@ -86,4 +86,19 @@ test "starting over gives another chance at par, even after a hint on the first 
   expect shown_advice(tab).starts_with("The dough goes in alphabetically")
   play(tab, first_recipe)
   expect stars(tab) == [true, true, true]
+}
+
+test "a fussy customer takes a loaf only at just the right brownness" {
+  tab = open_bakery(address: "/?oven=5")
+  tab.click("Left paddle")
+  fit(tab, "Left", "turntable", 3)
+  fit(tab, "Right", "chute", 3)
+  tab.click("This is the oven")
+  expect tab.texts(css(".wishes .loaf")) == ["A", "C", "E", "B", "D"]
+  expect tab.texts(css(".wishes .shade"))[..2] == ["brown 4", "any shade"]
+  play(tab, "RLRP")
+  expect shown_advice(tab) == "Loaf A has brownness 3, and it had to be 4. Undo, or start over."
+  tab.click("Undo")
+  play(tab, "L P R P VV PPP")
+  expect shown_advice(tab) == "Delivered, still warm!"
 }

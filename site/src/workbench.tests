@@ -1,10 +1,10 @@
-import test_tabs { css, open_tab }
-import ./helpers { fit }
+import test_tabs { css }
+import ./helpers { fit, open_bakery, play }
 
 with test_tabs
 
 test "the model is drawn from the parts that are chosen, and is kept" {
-  tab = open_tab("/")
+  tab = open_bakery()
   expect tab.count(css(".model .unknown")) == 2
   fit(tab, "Left", "chute", 3)
   expect tab.count(css(".model .unknown")) == 1
@@ -15,4 +15,20 @@ test "the model is drawn from the parts that are chosen, and is kept" {
   expect tab.texts(css(".workbench [aria-pressed=true]")) == ["Flap", "Chute", "3", "Rack", "2"]
   expect tab.attribute(css(".model"), "aria-label")
     == "Flap. Left: a chute that holds 3. Right: a rack that holds 2."
+}
+
+test "the rocker's arrow and the trapdoor's way out follow the model as it runs" {
+  tab = open_bakery(address: "/?oven=8")
+  tab.click("Rocker")
+  for bay in ["Left", "Middle", "Right"] { fit(tab, bay, "turntable", 4) }
+  expect tab.count(css(".model .pusher.from-left")) == 1
+  play(tab, "LV")
+  expect tab.count(css(".model .pusher.from-right")) == 1
+
+  // Loaf A has dropped to the front of the middle turntable.
+  expect tab.attribute(css(".model .is-inside"), "transform") == "translate(380.0 302.0)"
+  tab.click("Left trapdoor")
+  expect tab.count(css(".model .current.from-middle")) == 1
+  play(tab, "P")
+  expect tab.count(css(".model .current.from-right")) == 1
 }

@@ -1,5 +1,5 @@
 .crust { stroke: #4a2408; stroke-opacity: 0.55; stroke-width: 1.2; }
-.shade { fill: #4a2408; opacity: 0.2; }
+.underside { fill: #4a2408; opacity: 0.2; }
 .scores { fill: none; stroke: #fff6df; stroke-opacity: 0.6; stroke-width: 2; stroke-linecap: round; }
 
 text { font: 700 18px var(--font-heading); text-anchor: middle; fill: #301604; }

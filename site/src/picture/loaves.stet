@@ -16,7 +16,7 @@ pub view Loaf(mark: Mark, brownness: Int) {
       d="M -21 5 C -21 -9 -11 -14 0 -14 S 21 -9 21 5 C 21 12 13 13 0 13 S -21 12 -21 5 Z"
       fill="hsl({@hue} {@saturation}% {@lightness}%)"
     />
-    <path class="shade" d="M -21 5 C -12 10 12 10 21 5 C 21 12 13 13 0 13 S -21 12 -21 5 Z"/>
+    <path class="underside" d="M -21 5 C -12 10 12 10 21 5 C 21 12 13 13 0 13 S -21 12 -21 5 Z"/>
     <path class="scores" d="M -15 1 q 0 -5 4 -8 M 11 2 q 0 -5 3 -8"/>
     <text y="6">{letter(mark)}</text>
   </g>
