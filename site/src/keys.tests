@@ -29,3 +29,11 @@ test "keys don't reach the oven from the instructions" {
   tab.press("left")
   expect tab.count(css(".line")) == 1
 }
+
+test "a key that's held down makes one move" {
+  tab = open_bakery()
+  tab.key_down("up")
+  tab.key_repeat("up")
+  tab.key_up("up")
+  expect tab.count(css(".line")) == 1
+}

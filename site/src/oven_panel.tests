@@ -1,4 +1,4 @@
-import test_tabs { css }
+import test_tabs { BrowserTab, css }
 import ./helpers { open_bakery, play, report }
 
 with test_tabs
@@ -48,4 +48,30 @@ test "a batch ends at loaf Z" {
   expect report(tab) == "Out comes loaf Z, with brownness 1."
   play(tab, "L")
   expect report(tab) == "There's no dough left to load."
+}
+
+test "the lever stays where it's swung, and a jam leaves it there" {
+  tab = open_bakery(address: "/?oven=3")
+  play(tab, "LLR")
+  expect tab.count(css(".lever.is-swung")) == 0
+  play(tab, "P V")
+  expect tab.count(css(".lever.is-swung")) == 1
+  play(tab, "R V")
+  expect report(tab) == "The lever jams. Something in there is full."
+  expect tab.count(css(".lever.is-swung")) == 1
+}
+
+// The last of the three numbers in a crust's color.
+fn lightness(tab: BrowserTab, mark: Int) -> F64? {
+  fill = try tab.attribute(css(".is-cooling:nth-child({mark + 1}) .crust"), "fill")
+  (_, percentage) = fill.cut_last(' ')
+  percentage?.strip_suffix("%)")?.to_float()
+}
+
+test "a loaf that stayed in longer is drawn darker" {
+  tab = open_bakery()
+  play(tab, "LLP VVVV P")
+  expect lightness(tab, 0) is some(slow)
+    and lightness(tab, 1) is some(quick)
+    and slow < quick - 20.0
 }

@@ -21,9 +21,11 @@ test "the rocker's arrow and the trapdoor's way out follow the model as it runs"
   tab = open_bakery(address: "/?oven=8")
   tab.click("Rocker")
   for bay in ["Left", "Middle", "Right"] { fit(tab, bay, "turntable", 4) }
-  expect tab.count(css(".model .pusher.from-left")) == 1
+  expect tab.attribute(css(".pusher.from-left"), "transform") == "translate(290 258) scale(1 1)"
+  expect tab.count(css(".linkage.is-swung")) == 0
   play(tab, "LV")
-  expect tab.count(css(".model .pusher.from-right")) == 1
+  expect tab.attribute(css(".pusher.from-right"), "transform") == "translate(470 258) scale(-1 1)"
+  expect tab.count(css(".linkage.is-swung")) == 1
 
   // Loaf A has dropped to the front of the middle turntable.
   expect tab.attribute(css(".model .is-inside"), "transform") == "translate(380.0 302.0)"
