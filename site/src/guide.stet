@@ -36,7 +36,7 @@ pub view Help(on.close) {
     <ol class="steps">
       <li>
         <strong>"Experiment. "</strong>
-        "Load loaves, work the lever and pull them out, as often as you like. The notebook keeps track."
+        "Load loaves, work the lever and pull them out, as often as you like. A new batch empties the oven and brings fresh dough."
       </li>
       <li>
         <strong>"Build a model. "</strong>

@@ -98,6 +98,8 @@ view PartChooser(bay: Bay) {
 
 fn agreement(rivals: Int) -> Text {
   if rivals == 0 { return "Your model fits your notes, and no other oven does." }
-  others = "Your model fits your notes, but so {if rivals == 1 { "does" } else { "do" }} {rivals.with_noun("other oven", "other ovens")}."
+  verb = if rivals == 1 { "does" } else { "do" }
+  others =
+    "Your model fits your notes, but so {verb} {rivals.with_noun("other oven", "other ovens")}."
   if game.study.had_help { others } else { "{others} A wrong guess costs a star." }
 }

@@ -43,7 +43,7 @@ pub const lessons: List<Puzzle> = [
   },
   Puzzle {
     name: "Old Contrary",
-    story: "Parts now hold as many as four loaves. Only a refusal or a jam will tell you how many.",
+    story: "Parts now hold as many as four loaves. Fill one until it refuses, and you know its size.",
     customer: "The schoolmaster",
     kit: Kit { ..paddle_kit, capacities: full_kit.capacities },
     blueprint: Blueprint(:right_paddle, rack(2), rack(4)),
