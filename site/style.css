@@ -57,6 +57,9 @@ h2, h3 { font-family: var(--font-heading); }
 .paper button:not(.plain, .primary) { border: 1px solid #38261a44; background: #fff9ec; color: var(--ink); }
 .paper button:not(.plain, .primary):hover:enabled { border-color: var(--ink); }
 
+/* In their usual corner, toasts would cover the buttons that raise them. */
+.toasts { --toasts-inset: 0.75rem 1rem auto auto; }
+
 @media (max-width: 1100px) {
   .top-bar p { display: none; }
   .study { grid-template-columns: minmax(0, 1fr) 16rem; }
