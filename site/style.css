@@ -58,7 +58,7 @@ h2, h3 { font-family: var(--font-heading); }
 .paper button:not(.plain, .primary):hover:enabled { border-color: var(--ink); }
 
 /* In their usual corner, toasts would cover the buttons that raise them. */
-.toasts { --toasts-inset: 0.75rem 1rem auto auto; }
+.toasts { --toasts-inset: 2.75rem 1rem auto auto; }
 
 @media (max-width: 1100px) {
   .top-bar p { display: none; }
