@@ -1,6 +1,7 @@
 // An oven at work. The hidden oven, the player's model and the solver all run on these rules.
 import ./blueprint { Bay, Blueprint, Shunt, outlet, shunt }
 import ./compartment { Compartment, Mark }
+import ./rulebook { State }
 
 pub type Move = load_left | load_right | lever | pull
 
@@ -52,8 +53,23 @@ pub type Oven {
       == Int(0 <= mark < @brownness.size)
   }
 
+// The oven in the rulebook's terms.
+pub spec fn Oven.state(self) -> State {
+  State {
+    blueprint: @blueprint,
+    batch_size: @batch_size,
+    left: @left.loaves,
+    middle: @middle.loaves,
+    right: @right.loaves,
+    is_swung: @is_swung,
+    out: @out,
+    brownness: @brownness,
+  }
+}
+
 pub fn Oven.new(blueprint: Blueprint, batch_size: Int) -> Oven {
   claim result.loaded() == 0 and result.blueprint == blueprint
+  claim result.state() == State { blueprint, batch_size }
 
   Oven {
     blueprint,
@@ -85,6 +101,10 @@ pub fn Oven.outlet(self) -> Bay {
 pub fn Oven.play(edit self, move: Move) -> ignorable Outcome {
   spec before = old self
   claim @blueprint == before.blueprint and @batch_size == before.batch_size
+
+  // Every loaf ends up just where the rulebook puts it.
+  claim @state() == before.state().after(move)
+  claim result.is_move() == before.state().allows(move)
 
   // A door refuses a loaf, and the lever jams, exactly when the loaf is bound for a full
   // compartment. Whatever isn't a move disturbs nothing.
@@ -129,14 +149,14 @@ pub fn Oven.play(edit self, move: Move) -> ignorable Outcome {
     :pull => @pull()
   }
 
-  @left.turn()
-  @middle.turn()
-  @right.turn()
+  @turn()
   outcome
 }
 
 // Says why the move can't be made, or returns none if it can.
 fn Oven.obstacle(self, move: Move) -> Outcome? {
+  claim (result is none) == @state().allows(move)
+
   if door(move) is some(bay) {
     if @loaded() >= @batch_size { return :no_dough }
     if @compartment(bay).is_full() { return :refused(@loaded()) }
@@ -151,7 +171,13 @@ fn Oven.obstacle(self, move: Move) -> Outcome? {
 }
 
 fn Oven.bake(edit self) {
+  claim @state() == (old self).state().browned()
+
   for mark in 0..@loaded() {
+    invariant every other in 0..@loaded() {
+      @brownness[other] == (old @brownness)[other] + Int(other < mark and not @out.has(other))
+    }
+
     is_inside = @left.loaves.has(mark) or @middle.loaves.has(mark) or @right.loaves.has(mark)
     if is_inside { @brownness[mark] += 1 }
   }
@@ -166,6 +192,8 @@ fn Oven.load(edit self, bay: Bay) -> Outcome {
 }
 
 fn Oven.work_lever(edit self) -> Outcome {
+  claim @state() == (old self).state().carried(:lever)
+
   if @shunt() is some(way) and not @compartment(way.from).loaves.is_empty() {
     mark = if way.from == :left { @left.release() } else { @right.release() }
     match way.to {
@@ -180,6 +208,8 @@ fn Oven.work_lever(edit self) -> Outcome {
 }
 
 fn Oven.pull(edit self) -> Outcome {
+  claim @state() == (old self).state().carried(:pull)
+
   mark = match @outlet() {
     :left => @left.release()
     :middle => @middle.release()
@@ -190,11 +220,32 @@ fn Oven.pull(edit self) -> Outcome {
   :pulled(mark, @brownness[mark])
 }
 
+fn Oven.turn(edit self) {
+  claim @state() == (old self).state().turned()
+
+  @left.turn()
+  @middle.turn()
+  @right.turn()
+}
+
 // The oven as it stands after these moves, starting from empty.
 pub fn replay(blueprint: Blueprint, batch_size: Int, moves: [Move]) -> Oven {
+  claim result.state() == State { blueprint, batch_size }.after_all(moves)
+
   var oven = Oven(blueprint, batch_size)
   for move in moves { oven.play(move) }
   oven
+}
+
+// No loaf is ever stuck. While any is inside, two swings of the lever at most let one be pulled.
+pub proof fn no_loaf_is_stuck(oven: Oven) {
+  spec now = oven.state()
+
+  require now.left.size + now.middle.size + now.right.size > 0
+
+  claim now.allows(:pull)
+    or now.after(:lever).allows(:pull)
+    or now.after(:lever).after(:lever).allows(:pull)
 }
 
 // Reads moves that are written as letters: L and R for the doors, V for the lever and P for a pull.
