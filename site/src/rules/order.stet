@@ -2,6 +2,7 @@
 import ./blueprint { Blueprint }
 import ./compartment { Mark }
 import ./oven { Move, Oven, replay }
+import ./rulebook { State }
 
 // One loaf of an order. A fussy customer asks for an exact brownness too.
 pub data Wish { mark: Mark, brownness: Int? = none }
@@ -12,13 +13,29 @@ pub fn Wish.is_met_by(self, mark: Mark, brownness: Int) -> Bool {
   mark == @mark and (@brownness else brownness) == brownness
 }
 
-// Whether the loaves that have come out so far are the first ones that were asked for.
+// The loaves that have come out so far are the first ones that were asked for, each as brown as
+// its wish says.
+pub spec fn follows(state: State, wishes: [Wish]) -> Bool {
+  state.out.size <= wishes.size and every place, mark in state.out {
+    wanted = wishes[place].brownness
+    mark == wishes[place].mark and (wanted is none or state.brownness.get(mark) == wanted)
+  }
+}
+
+pub spec fn fills(state: State, wishes: [Wish]) -> Bool {
+  state.out.size == wishes.size and follows(state, wishes)
+}
+
 pub fn is_on_track(oven: Oven, wishes: [Wish]) -> Bool {
+  claim result == follows(oven.state(), wishes)
+
   oven.out.size <= wishes.size
     and every place, mark in oven.out { wishes[place].is_met_by(mark, oven.brownness[mark]) }
 }
 
 pub fn is_filled(oven: Oven, wishes: [Wish]) -> Bool {
+  claim result == fills(oven.state(), wishes)
+
   oven.out.size == wishes.size and is_on_track(oven, wishes)
 }
 
@@ -28,7 +45,10 @@ pub type Order {
   pub readonly recipe: List<Move>,
 }
   // Every order comes with a sequence of moves that fills it, starting from an empty oven.
-  claim is_filled(replay(@blueprint, @wishes.size, @recipe), @wishes)
+  claim fills(State { blueprint: @blueprint, batch_size: @wishes.size }.after_all(@recipe), @wishes)
+
+// The empty oven that a delivery starts from.
+pub spec fn Order.start(self) -> State { State { blueprint: @blueprint, batch_size: @wishes.size } }
 
 // The order that a recipe fills, in which the `fussy` loaves have to be just as brown as it makes
 // them. Returns none unless the recipe brings out the whole tray.
@@ -38,7 +58,14 @@ pub fn Order.from_recipe(
   recipe: [Move],
   fussy: [Mark],
 ) -> Order? {
-  claim (result is none) == (replay(blueprint, tray_size, recipe).out.size != tray_size)
+  spec end = State { blueprint, batch_size: tray_size }.after_all(recipe)
+  claim (result is none) == (end.out.size != tray_size)
+  claim if result is some(order) {
+    order.blueprint == blueprint
+      and order.recipe == recipe
+      and order.wishes.size == tray_size
+      and every wish in order.wishes { (wish.brownness is not none) == fussy.has(wish.mark) }
+  }
 
   oven = replay(blueprint, tray_size, recipe)
   if oven.out.size != tray_size { return none }
@@ -53,6 +80,12 @@ pub fn Order.from_recipe(
 // Takes another recipe, if that fills the order in fewer moves.
 pub fn Order.improve(edit self, recipe: [Move]) {
   claim @wishes == old @wishes and @blueprint == old @blueprint
+  claim @recipe
+    == if recipe.size < old @recipe.size and fills(@start().after_all(recipe), @wishes) {
+      recipe
+    } else {
+      old @recipe
+    }
 
   if recipe.size < @recipe.size and is_filled(@after(recipe), @wishes) { @recipe = recipe }
 }
@@ -61,4 +94,8 @@ pub fn Order.improve(edit self, recipe: [Move]) {
 pub fn Order.par(self) -> Int { @recipe.size }
 
 // The oven after these moves, with dough for just this order's tray.
-pub fn Order.after(self, moves: [Move]) -> Oven { replay(@blueprint, @wishes.size, moves) }
+pub fn Order.after(self, moves: [Move]) -> Oven {
+  claim result.state() == @start().after_all(moves)
+
+  replay(@blueprint, @wishes.size, moves)
+}
