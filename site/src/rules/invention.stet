@@ -8,6 +8,9 @@ import ./solver
 const trays_tried = 40
 
 pub fn invent_order(seed: Int, blueprint: Blueprint, tray_size: Int, fussy_count: Size) -> Order {
+  claim result.blueprint == blueprint and result.wishes.size == tray_size
+  claim result.has_least_par()
+
   var rng = random.new(seed)
   marks = List.filled_by(tray_size, mark => mark)
   orders = List.filled_by(trays_tried, _ => {

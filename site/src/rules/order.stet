@@ -26,6 +26,18 @@ pub spec fn fills(state: State, wishes: [Wish]) -> Bool {
   state.out.size == wishes.size and follows(state, wishes)
 }
 
+// No sequence of moves fills the order from here.
+pub spec fn is_out_of_reach(state: State, wishes: [Wish]) -> Bool {
+  every moves: List<Move> { not fills(state.after_all(moves), wishes) }
+}
+
+// No sequence of fewer than `count` moves fills the order from here.
+pub spec fn needs_at_least(state: State, wishes: [Wish], count: Int) -> Bool {
+  every moves: List<Move> {
+    moves.size >= count or not fills(state.after_all(moves), wishes)
+  }
+}
+
 pub fn is_on_track(oven: Oven, wishes: [Wish]) -> Bool {
   claim result == follows(oven.state(), wishes)
 
@@ -92,6 +104,11 @@ pub fn Order.improve(edit self, recipe: [Move]) {
 
 // The number of moves in the best recipe that's known.
 pub fn Order.par(self) -> Int { @recipe.size }
+
+// The recipe fills the order in par, and no sequence of moves does so in fewer.
+pub spec fn Order.has_least_par(self) -> Bool {
+  @par() == @recipe.size and needs_at_least(@start(), @wishes, @par())
+}
 
 // The oven after these moves, with dough for just this order's tray.
 pub fn Order.after(self, moves: [Move]) -> Oven {

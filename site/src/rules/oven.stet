@@ -52,6 +52,7 @@ pub type Oven {
         + @out.count_of(mark)
       == Int(0 <= mark < @brownness.size)
   }
+  claim @left.loaves.size + @middle.loaves.size + @right.loaves.size + @out.size == @brownness.size
 
 // The oven in the rulebook's terms.
 pub spec fn Oven.state(self) -> State {

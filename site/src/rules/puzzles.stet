@@ -133,6 +133,11 @@ pub fn puzzle(number: OvenNumber) -> Puzzle {
 }
 
 pub fn order_for(number: OvenNumber) -> Order {
+  // The order is for the oven that's behind this number's wall.
+  claim result.blueprint == puzzle(number).blueprint
+  claim result.wishes.size == puzzle(number).tray_size
+  claim result.has_least_par()
+
   Puzzle { blueprint, tray_size, fussy_count, .. } = puzzle(number)
   invent_order(number, blueprint, tray_size, fussy_count)
 }

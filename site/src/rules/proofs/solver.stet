@@ -1,0 +1,209 @@
+// Why the solver's two shortcuts never make it miss a shorter way. It drops an oven that's
+// hopeless, and one that's in a position which it has already reached in as few moves.
+part of solver
+
+// A loaf is overdone, or one has come out that wasn't wanted. No later move can mend either.
+spec fn is_ruined(state: State, wishes: [Wish]) -> Bool {
+  state.out.size > wishes.size
+    or any place in 0..wishes.size { is_lost(state, wishes[place], place) }
+}
+
+spec fn is_lost(state: State, wish: Wish, place: Int) -> Bool {
+  require place >= 0
+
+  is_out = place < state.out.size
+  if is_out and state.out[place] != wish.mark { return true }
+  wanted = wish.brownness else return false
+  match state.brownness.get(wish.mark) {
+    some(brownness) => brownness > wanted or (is_out and brownness != wanted)
+    none => wanted < 0
+  }
+}
+
+// The two differ at most in the brownness of loaves that the customer isn't fussy about.
+spec fn are_alike(a: State, b: State, wishes: [Wish]) -> Bool {
+  a == State { ..b, brownness: a.brownness }
+    and a.brownness.size == b.brownness.size
+    and every wish in wishes {
+      wish.brownness is none or a.brownness.get(wish.mark) == b.brownness.get(wish.mark)
+    }
+}
+
+spec fn describes(known: Position, state: State, wishes: [Wish]) -> Bool {
+  fussy = wishes.filter(wish => wish.brownness is not none)
+  known.bays == [state.left, state.middle, state.right]
+    and known.is_swung == state.is_swung
+    and known.loaded == state.brownness.size
+    and known.brownness == fussy.map(wish => state.brownness.get(wish.mark) else 0)
+}
+
+// An oven that the search has reached, and how many moves that took.
+spec data Visit { state: State, depth: Int }
+
+// The search needn't look at this oven, if it's reached in `depth` moves or more.
+spec fn is_covered(found: [Visit], state: State, depth: Int, wishes: [Wish]) -> Bool {
+  is_ruined(state, wishes) or any visit in found {
+    visit.depth <= depth and are_alike(visit.state, state, wishes)
+  }
+}
+
+spec fn is_explored(found: [Visit], visit: Visit, wishes: [Wish]) -> Bool {
+  not fills(visit.state, wishes) and every move: Move {
+    is_covered(found, visit.state.after(move), visit.depth + 1, wishes)
+  }
+}
+
+proof fn ruin_lasts(state: State, move: Move, wishes: [Wish]) {
+  require is_ruined(state, wishes)
+  claim not fills(state, wishes)
+  claim is_ruined(state.after(move), wishes)
+}
+
+proof fn likeness_lasts(a: State, b: State, move: Move, wishes: [Wish]) {
+  require are_alike(a, b, wishes)
+  claim are_alike(a.after(move), b.after(move), wishes)
+}
+
+proof fn alike_fare_alike(a: State, b: State, wishes: [Wish]) {
+  require are_alike(a, b, wishes)
+  claim fills(a, wishes) == fills(b, wishes)
+  claim is_ruined(a, wishes) == is_ruined(b, wishes)
+}
+
+// What the search knows of every oven that it keeps.
+spec fn is_kept(state: State, start: State, wishes: [Wish]) -> Bool {
+  follows(state, wishes)
+    and state.blueprint == start.blueprint
+    and state.batch_size == start.batch_size
+    and state.left.size + state.middle.size + state.right.size + state.out.size
+      == state.brownness.size
+}
+
+// The ovens that are waiting are these visits, each with the moves that lead to it.
+spec fn is_queue(waiting: [(Oven, List<Move>)], visits: [Visit], start: State) -> Bool {
+  waiting.size == visits.size and every i in 0..visits.size {
+    visits[i].state == waiting[i].0.state()
+      and visits[i].depth == waiting[i].1.size
+      and visits[i].state == start.after_all(waiting[i].1)
+  }
+}
+
+// The visits begin at the start, and each position that has been seen belongs to one of them.
+spec fn is_record(seen: Set<Position>, found: [Visit], start: State, wishes: [Wish]) -> Bool {
+  found.size > 0
+    and found[0] == Visit { state: start, depth: 0 }
+    and (every visit in found { is_kept(visit.state, start, wishes) })
+    and every known in seen {
+      any visit in found { describes(known, visit.state, wishes) }
+    }
+}
+
+// The visits are in order of depth, and none is over one move deeper than the next to be explored.
+spec fn is_searching(
+  seen: Set<Position>,
+  found: [Visit],
+  done: Int,
+  start: State,
+  wishes: [Wish],
+) -> Bool {
+  0 <= done <= found.size
+    and is_record(seen, found, start, wishes)
+    and (every later in 0..found.size {
+      every earlier in 0..later { found[earlier].depth <= found[later].depth }
+    })
+    and (done == found.size or found[found.size - 1].depth <= found[done].depth + 1)
+    and every i in 0..done { is_explored(found, found[i], wishes) }
+}
+
+proof fn one_position_is_alike(known: Position, a: State, b: State, start: State, wishes: [Wish]) {
+  require describes(known, a, wishes), describes(known, b, wishes)
+  require is_kept(a, start, wishes), is_kept(b, start, wishes)
+  claim are_alike(a, b, wishes)
+}
+
+proof fn seen_is_covered(
+  seen: Set<Position>,
+  found: [Visit],
+  known: Position,
+  visit: Visit,
+  start: State,
+  wishes: [Wish],
+) {
+  require is_record(seen, found, start, wishes), seen.has(known)
+  require describes(known, visit.state, wishes), is_kept(visit.state, start, wishes)
+  require every other in found { other.depth <= visit.depth }
+  claim is_covered(found, visit.state, visit.depth, wishes)
+
+  if found.first_where(other => describes(known, other.state, wishes)) is some(other) {
+    one_position_is_alike(known, other.state, visit.state, start, wishes)
+  }
+}
+
+proof fn cover_stays(found: [Visit], added: Visit, wishes: [Wish]) {
+  claim is_covered(found + [added], added.state, added.depth, wishes)
+  claim every state: State, depth: Int {
+    if is_covered(found, state, depth, wishes) { is_covered(found + [added], state, depth, wishes) }
+  }
+
+  claim every visit in found {
+    if is_explored(found, visit, wishes) { is_explored(found + [added], visit, wishes) }
+  }
+}
+
+// Once every visit that's less deep has been explored, no shorter sequence fills the order.
+proof fn nothing_shorter(found: [Visit], start: State, depth: Int, wishes: [Wish]) {
+  require is_covered(found, start, 0, wishes)
+  require every visit in found { visit.depth >= depth or is_explored(found, visit, wishes) }
+  claim needs_at_least(start, wishes, depth)
+
+  prove every moves: List<Move> {
+    if moves.size < depth { not fills(start.after_all(moves), wishes) }
+  } by {
+    falls_short(found, start, moves, wishes)
+  }
+}
+
+proof fn nothing_fills(found: [Visit], start: State, wishes: [Wish]) {
+  require is_covered(found, start, 0, wishes)
+  require every visit in found { is_explored(found, visit, wishes) }
+  claim is_out_of_reach(start, wishes)
+
+  prove every moves: List<Move> { not fills(start.after_all(moves), wishes) } by {
+    falls_short(found, start, moves, wishes)
+  }
+}
+
+proof fn falls_short(found: [Visit], start: State, moves: [Move], wishes: [Wish]) {
+  require is_covered(found, start, 0, wishes)
+  require every visit in found {
+    visit.depth > moves.size or is_explored(found, visit, wishes)
+  }
+
+  claim is_covered(found, start.after_all(moves), moves.size, wishes)
+  claim not fills(start.after_all(moves), wishes)
+
+  if moves.last() is some(move) {
+    earlier = moves[..moves.size - 1]
+    falls_short(found, start, earlier, wishes)
+    cover_spreads(found, start.after_all(earlier), earlier.size, move, wishes)
+  }
+
+  cover_spreads(found, start.after_all(moves), moves.size, :pull, wishes)
+}
+
+proof fn cover_spreads(found: [Visit], state: State, depth: Int, move: Move, wishes: [Wish]) {
+  require is_covered(found, state, depth, wishes)
+  require every visit in found { visit.depth > depth or is_explored(found, visit, wishes) }
+  claim not fills(state, wishes)
+  claim is_covered(found, state.after(move), depth + 1, wishes)
+
+  if found.first_where(visit => visit.depth <= depth and are_alike(visit.state, state, wishes))
+      is some(visit) {
+    alike_fare_alike(visit.state, state, wishes)
+    likeness_lasts(visit.state, state, move, wishes)
+    alike_fare_alike(visit.state.after(move), state.after(move), wishes)
+    prove is_covered(found, visit.state.after(move), visit.depth + 1, wishes)
+  } else {
+    ruin_lasts(state, move, wishes)
+  }
+}
