@@ -28,6 +28,15 @@ pub spec fn State.after_all(self, moves: [Move]) -> State {
   @after_all(moves[..moves.size - 1]).after(last)
 }
 
+// The attempts that turn out to be moves, when they're made one after another.
+pub spec fn State.allowed(self, attempts: [Move]) -> [Move] {
+  claim @after_all(result) == @after_all(attempts)
+
+  last = attempts.last() else return []
+  earlier = attempts[..attempts.size - 1]
+  @allowed(earlier) + if @after_all(earlier).allows(last) { [last] } else { [] }
+}
+
 pub spec fn State.allows(self, move: Move) -> Bool {
   has_dough = @brownness.size < @batch_size
   match move {
@@ -137,4 +146,13 @@ spec fn State.holding(self, bay: Bay, loaves: [Mark]) -> State {
     :middle => State { ..self, middle: loaves }
     :right => State { ..self, right: loaves }
   }
+}
+
+// Of attempts that were all moves, the first few are all moves too.
+pub proof fn moves_stay_allowed(start: State, attempts: [Move], count: Int) {
+  spec moves = start.allowed(attempts)
+
+  require 0 <= count <= moves.size
+
+  claim start.allowed(moves[..count]) == moves[..count]
 }
