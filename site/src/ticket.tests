@@ -102,3 +102,12 @@ test "a fussy customer takes a loaf only at just the right brownness" {
   play(tab, "L P R P VV PPP")
   expect shown_advice(tab) == "Delivered, still warm!"
 }
+
+test "a question left open in another tab can't take back the star for matching unaided" {
+  (asking, matching) = (open_bakery(), open_bakery())
+  asking.click("Reveal a piece")
+  match_first_oven(matching)
+  expect stars(matching) == [true, false, false]
+  asking.click("Ask her")
+  expect stars(matching) == [true, false, false] and stars(asking) == [true, false, false]
+}

@@ -35,13 +35,18 @@ pub fn Study.submit(edit self, truth: Blueprint) -> Verdict {
   claim (result == :matched) == (old @draft.blueprint() == truth)
   claim @is_matched == (old @is_matched or result == :matched)
 
+  // Only a guess that's shown up counts against the player, and never once the wall is down.
+  claim @had_help == (old @had_help or result == :shown_up)
+  claim if result == :not_ready { self == old self }
+  claim if old @is_matched { self == old self }
+
   model = @draft.blueprint() else return :not_ready
   if model == truth {
     @is_matched = true
     return :matched
   }
 
-  if not fits(model, @notes(truth)) { return :not_ready }
+  if @is_matched or not fits(model, @notes(truth)) { return :not_ready }
   moves = inspection.counterexample(truth, model) else panic("the trials tell all ovens apart")
   @start_batch()
   @current = Batch { moves, is_bakers: true }
@@ -49,7 +54,12 @@ pub fn Study.submit(edit self, truth: Blueprint) -> Verdict {
   :shown_up
 }
 
+// The oven may have been matched in another tab, while this one was asking.
 pub fn Study.ask_for_part(edit self, truth: Blueprint) -> Correction? {
+  claim if old @is_matched { result is none and self == old self } else { @had_help }
+  claim self == Study { ..old self, draft: @draft, had_help: @had_help }
+
+  if @is_matched { return none }
   @had_help = true
   @draft.correct(truth)
 }
