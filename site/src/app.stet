@@ -12,6 +12,11 @@ import ./sound
 import ./ticket { Ticket }
 import ./workbench { Workbench }
 
+// Progress is only wiped once the player has agreed, and every other change to it goes through the
+// one function that's proved to keep the stars.
+claim before game.forget(_) { dialog.confirm returned true }
+claim never uses Storage.set except [game.change, game.forget, sound.toggle]
+
 view Page() {
   var is_choosing = false
   var is_reading_help = false

@@ -70,7 +70,7 @@ pub live scene = {
 
 fn change<R: Owned>(make_change: pure fn(edit Progress) -> R) -> R {
   playing = @number
-  @store.change(it => make_change(edit it.ovens.get_or_insert(playing, Progress {})))
+  @store.change(it => it.ovens.get_or_insert(playing, Progress {}).change(make_change))
 }
 
 pub fn play(move: Move) {

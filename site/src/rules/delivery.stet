@@ -17,6 +17,10 @@ pub spec fn Delivery.state(self, order: Order) -> State { order.start().after_al
 // The attempts that count as moves.
 pub spec fn Delivery.counted(self, order: Order) -> [Move] { order.start().allowed(@attempts) }
 
+pub spec fn Delivery.is_under_way(self, order: Order) -> Bool {
+  follows(@state(order), order.wishes) and not fills(@state(order), order.wishes)
+}
+
 pub type Status = under_way | spoiled | delivered
 
 pub fn Delivery.status(self, order: Order) -> Status {
@@ -45,9 +49,12 @@ pub fn Delivery.moves(self, order: Order) -> List<Move> {
 // Once a tray is delivered or spoiled, there's nothing more to do with it but go back.
 pub fn Delivery.play(edit self, order: Order, move: Move) {
   spec before = old self
-  spec is_under_way =
-    follows(before.state(order), order.wishes) and not fills(before.state(order), order.wishes)
-  claim if is_under_way { @attempts == before.attempts + [move] } else { self == before }
+  claim if before.is_under_way(order) {
+    @attempts == before.attempts + [move]
+  } else {
+    self == before
+  }
+
   claim @had_hint == before.had_hint
 
   if @status(order) != :under_way { return }
