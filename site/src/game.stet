@@ -6,7 +6,7 @@ import ./picture/flights { Scene }
 import ./rules/blueprint { Bay, Capacity, Kind, Mechanism }
 import ./rules/delivery { Delivery, Hint }
 import ./rules/draft { Correction }
-import ./rules/notes { batch_size, fits }
+import ./rules/notes { batch_size, count_fitting }
 import ./rules/oven { Move, Oven }
 import ./rules/progress { Progress }
 import ./rules/puzzles { OvenNumber, lessons }
@@ -52,7 +52,7 @@ pub live batch_notes = @study.notes(@puzzle.blueprint)
 
 // The suspects are all the ovens that the kit can build.
 pub live suspects = @puzzle.kit.blueprints()
-pub live suspect_count = @suspects.count(suspect => fits(suspect, @batch_notes))
+pub live suspect_count = count_fitting(@suspects, @batch_notes)
 
 pub live status = @progress.delivery.status(@order)
 

@@ -2,16 +2,42 @@
 import ./blueprint { Blueprint }
 import ./compartment { Mark }
 import ./oven { Move, Outcome, Oven }
+import ./rulebook { State }
 
 // There's a loaf for each letter of the alphabet.
 pub const batch_size = 26
 
 pub data Note { move: Move, outcome: Outcome }
 
+// How an oven would stand after the moves in these notes, starting from empty.
+pub spec fn state_after(blueprint: Blueprint, notes: [Note]) -> State {
+  State { blueprint, batch_size }.after_all(notes.map(note => note.move))
+}
+
+// By the rulebook, this oven would have left just these notes.
+pub spec fn explains(blueprint: Blueprint, notes: [Note]) -> Bool {
+  every index, note in notes {
+    state_after(blueprint, notes[..index]).shows(note.move, note.outcome)
+  }
+}
+
+pub spec fn explains_all(blueprint: Blueprint, batches: [List<Note>]) -> Bool {
+  every notes in batches { explains(blueprint, notes) }
+}
+
 // The notes on one batch, which starts with an empty oven.
 pub fn observe(blueprint: Blueprint, moves: [Move]) -> List<Note> {
-  var oven = Oven(blueprint, batch_size)
-  moves.map(move => Note { move, outcome: oven.play(move) })
+  claim result.map(note => note.move) == moves and explains(blueprint, result)
+
+  var oven = Oven(blueprint, batch_size), notes = List<Note>()
+  for index, move in moves {
+    invariant notes.map(note => note.move) == moves[..index] and explains(blueprint, notes)
+    invariant oven.state() == state_after(blueprint, notes)
+
+    notes.push(Note { move, outcome: oven.play(move) })
+  }
+
+  notes
 }
 
 // `index` is the position of a note in its batch, and `predicted` is what the model did there.
@@ -19,8 +45,18 @@ pub data Disagreement { index: Int, predicted: Outcome }
 
 // Only the first disagreement means anything, since the two ovens hold different loaves after it.
 pub fn first_disagreement(model: Blueprint, notes: [Note]) -> Disagreement? {
+  claim (result is none) == explains(model, notes)
+  claim if result is some(Disagreement { index, predicted }) {
+    0 <= index < notes.size
+      and explains(model, notes[..index])
+      and state_after(model, notes[..index]).shows(notes[index].move, predicted)
+      and predicted != notes[index].outcome
+  }
+
   var oven = Oven(model, batch_size)
   for index, note in notes {
+    invariant oven.state() == state_after(model, notes[..index]) and explains(model, notes[..index])
+
     predicted = oven.play(note.move)
     if predicted != note.outcome { return Disagreement { index, predicted } }
   }
@@ -29,7 +65,16 @@ pub fn first_disagreement(model: Blueprint, notes: [Note]) -> Disagreement? {
 }
 
 pub fn fits(model: Blueprint, batches: [List<Note>]) -> Bool {
+  claim result == explains_all(model, batches)
+
   batches.all(notes => first_disagreement(model, notes) is none)
+}
+
+// How many of the suspects could have left these notes.
+pub fn count_fitting(suspects: [Blueprint], batches: [List<Note>]) -> Int {
+  claim result == suspects.count(suspect => explains_all(suspect, batches))
+
+  suspects.count(suspect => fits(suspect, batches))
 }
 
 // Counts from 1, and passes over the attempts that weren't moves, which have no number.

@@ -103,9 +103,10 @@ pub fn Oven.play(edit self, move: Move) -> ignorable Outcome {
   spec before = old self
   claim @blueprint == before.blueprint and @batch_size == before.batch_size
 
-  // Every loaf ends up just where the rulebook puts it.
+  // Every loaf ends up just where the rulebook puts it, and the player sees just what it says.
   claim @state() == before.state().after(move)
   claim result.is_move() == before.state().allows(move)
+  claim every outcome: Outcome { before.state().shows(move, outcome) == (outcome == result) }
 
   // A door refuses a loaf, and the lever jams, exactly when the loaf is bound for a full
   // compartment. Whatever isn't a move disturbs nothing.

@@ -18,3 +18,19 @@ test "each lesson can be built from its kit, and has an order for its whole tray
 }
 
 test "so can any other oven" (number: OvenNumber) { expect_playable(number) }
+
+// Each size is the kit's parts to the power of the bays, added up over its mechanisms. So ovens
+// that are all different, and all within the kit, are all that it can build.
+test "a lesson's suspects are all the ovens that its kit can build, once each" {
+  sizes = [16, 48, 108, 81, 243, 540, 1701, 2430, 2430, 2430]
+  for index, lesson in lessons {
+    kit = lesson.kit
+    suspects = kit.blueprints()
+    expect suspects.size == sizes[index] and Set.of(suspects).size == sizes[index]
+    for suspect in suspects {
+      parts = [suspect.left, suspect.right, suspect.middle else suspect.left]
+      expect kit.mechanisms.has(suspect.mechanism)
+      expect parts.all(part => kit.kinds.has(part.kind) and kit.capacities.has(part.capacity))
+    }
+  }
+}

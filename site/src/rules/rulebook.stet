@@ -3,7 +3,7 @@
 // can't change both.
 import ./blueprint { Bay, Blueprint, Kind, Part }
 import ./compartment { Mark }
-import ./oven { Move }
+import ./oven { Move, Outcome }
 
 // All that there is to know about an oven. Each bay lists its loaves from front to back.
 pub spec data State {
@@ -48,6 +48,22 @@ pub spec fn State.allows(self, move: Move) -> Bool {
       true
     }
     :pull => @loaves(@exit_bay()).size > 0
+  }
+}
+
+// Whether this is what someone in front of the wall sees of the attempt.
+pub spec fn State.shows(self, move: Move, outcome: Outcome) -> Bool {
+  is_load = move is :load_left | :load_right
+  fresh = @brownness.size
+  match outcome {
+    :loaded(mark) => is_load and @allows(move) and mark == fresh
+    :refused(mark) => is_load and not @allows(move) and mark == fresh and fresh < @batch_size
+    :no_dough => is_load and fresh >= @batch_size
+    :swung => move == :lever and @allows(move)
+    :jammed => move == :lever and not @allows(move)
+    :pulled(mark, brownness) =>
+      move == :pull and @leaving(@exit_bay()) == [mark] and @brownness.get(mark) == brownness - 1
+    :nothing_came => move == :pull and not @allows(move)
   }
 }
 

@@ -2,7 +2,7 @@
 import ./blueprint { Blueprint }
 import ./draft { Correction, Draft }
 import ./inspection
-import ./notes { Note, fits, observe }
+import ./notes { Note, count_fitting, explains_all, fits, observe }
 import ./oven { Move }
 
 // Only the moves are kept. What came of them is always worked out again from the oven's rules.
@@ -19,11 +19,35 @@ pub data Study {
 pub fn Study.batches(self) -> List<Batch> { @finished + [@current] }
 
 pub fn Study.notes(self, truth: Blueprint) -> List<List<Note>> {
+  // Every attempt of every batch is written down, with what the hidden oven did.
+  claim result.size == @finished.size + 1
+  claim every index, batch in @finished + [@current] {
+    result[index].map(note => note.move) == batch.moves
+  }
+
+  claim explains_all(truth, result)
+
   @batches().map(batch => observe(truth, batch.moves))
+}
+
+// Whatever the player tries, the notes never rule out the oven that's really there.
+pub fn truth_is_counted(study: Study, truth: Blueprint, suspects: [Blueprint]) -> Bool {
+  claim result
+
+  not suspects.has(truth) or count_fitting(suspects, study.notes(truth)) >= 1
 }
 
 // Rakes out the oven, so that the next move finds it as it was at first.
 pub fn Study.start_batch(edit self) {
+  spec before = old self
+  spec kept = if before.current.moves.is_empty() {
+    before.finished
+  } else {
+    before.finished + [before.current]
+  }
+
+  claim @finished == kept and self == Study { ..before, finished: @finished, current: Batch {} }
+
   ended = replace(edit @current, Batch {})
   if not ended.moves.is_empty() { @finished.push(ended) }
 }
