@@ -1,0 +1,38 @@
+import test_tabs { BrowserTab, css }
+import ./helpers { open_bakery }
+
+with test_tabs
+
+// Two games, as the first version of the page saved them. The rules' own tests run as native code,
+// so these also show that a number gives the same puzzle in a browser.
+const first_save: [u8] = embed "samples/first_save.json"
+
+fn resume(number: Int) -> BrowserTab {
+  tab = open_bakery()
+  tab.store(:local, "bakery", first_save.utf8_lossy())
+  tab.visit("/?oven={number}")
+  tab
+}
+
+test "an old save of a study comes back with the same notes and the same model" {
+  tab = resume(4711)
+  expect tab.texts(css(".notebook h4")) == ["Batch 1", "Batch 2", "Batch 3, the baker's"]
+  expect tab.texts(css(".pulled .loaf")) == ["A", "B"]
+  expect tab.texts(css(".pulled .jotting")) == ["out, brown 4", "out, brown 2"]
+  expect tab.texts(css(".no-move .jotting")) == ["refused, left", "refused, right"]
+  expect tab.texts(css(".suspects")) == ["20 of 2,430 ovens fit your notes."]
+  tab.click("Right holds 3")
+  tab.click("This is the oven")
+  expect tab.texts(css(".wishes .loaf")) == ["A", "C", "E", "B", "D"]
+  expect tab.count(css(".star-list .is-earned")) == 0
+}
+
+test "an old save of a delivery can be finished in par, even at the very last oven" {
+  tab = resume(999_999_999)
+  expect tab.texts(css(".wishes .loaf")) == ["A", "D", "B", "C", "E"]
+  expect tab.texts(css(".wishes strong.shade")) == ["brown 7", "brown 5"]
+  expect tab.texts(css(".count > *")) == ["8 moves", "Par is 14"]
+  helpers.play(tab, "VV PPPP")
+  expect tab.count(css(".star-list .is-earned")) == 3
+  expect tab.is_visible("Bake it again") and tab.count(css(".ticket a")) == 0
+}
