@@ -4,14 +4,32 @@ import ../rules/compartment { Mark }
 import ../rules/oven { Move, Outcome, Oven, door }
 import ./floor_plan { Point }
 
+part proofs/flights
+
 pub data Step { move: Move, outcome: Outcome, before: Oven }
+
+pub spec fn Step.leads_to(self, oven: Oven) -> Bool {
+  @before.state().shows(@move, @outcome) and oven.state() == @before.state().after(@move)
+}
 
 // An oven, and how it came to be as it is. `beat` changes with each attempt, even a repeated one.
 pub data Scene { oven: Oven, latest: Step? = none, beat: Int = 0 }
 
 pub fn Scene.new(take oven: Oven, attempts: [Move]) -> Scene {
+  claim result.oven.state() == (old oven).state().after_all(attempts)
+  claim result.latest?.move == attempts.last()
+  claim if result.latest is some(step) {
+    step.leads_to(result.oven)
+      and step.before.state() == (old oven).state().after_all(attempts[..attempts.size - 1])
+  }
+
   move = attempts.last() else return Scene { oven }
-  for earlier in attempts[..attempts.size - 1] { oven.play(earlier) }
+  for index, earlier in attempts[..attempts.size - 1] {
+    invariant oven.state() == (old oven).state().after_all(attempts[..index])
+
+    oven.play(earlier)
+  }
+
   before = copy oven
   outcome = oven.play(move)
   Scene { oven, latest: Step { move, outcome, before }, beat: attempts.size }
@@ -27,6 +45,16 @@ pub table Sight | shows_outside: Bool | shows_inside: Bool {
 pub type Place = waiting(position: Int) | inside(bay: Bay, position: Int) | cooling(position: Int)
 
 fn place_of(oven: Oven, mark: Mark) -> Place {
+  claim (result is :inside(_, _)) == (0 <= mark < oven.loaded() and not oven.out.has(mark))
+  claim if result is :inside(bay, position) { oven.compartment(bay).loaves.get(position) == mark }
+  claim if result is :cooling(position) {
+    oven.out.find(mark) == position + max(oven.out.size - floor_plan.cooling_places, 0)
+  }
+
+  claim if result is :waiting(position) {
+    not oven.out.has(mark) and position == mark - oven.loaded()
+  }
+
   for bay in Bay.all {
     if oven.compartment(bay).loaves.find(mark) is some(position) { return :inside(bay, position) }
   }

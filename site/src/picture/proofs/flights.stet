@@ -1,0 +1,85 @@
+// The loaves' routes say nothing about what's behind the wall.
+part of flights
+
+// If two walled ovens answer a move alike, each loaf is as brown in both, and takes the same route.
+pub proof fn wall_hides_routes(one: Scene, other: Scene, mark: Mark) {
+  require are_same_outside(one.oven, other.oven)
+  require match (one.latest, other.latest) {
+    (some(a), some(b)) => a.move == b.move
+      and a.outcome == b.outcome
+      and are_same_outside(a.before, b.before)
+      and a.leads_to(one.oven)
+      and b.leads_to(other.oven)
+    (a, b) => a is none and b is none
+  }
+
+  claim match (one.flight(:walled, mark), other.flight(:walled, mark)) {
+    (some(a), some(b)) =>
+      identical(a, Flight { ..b, place: a.place }) and look_alike(a.place, b.place)
+    (a, b) => a is none and b is none
+  }
+
+  (to, other_to) = (place_of(one.oven, mark), place_of(other.oven, mark))
+  prove look_alike(to, other_to)
+  if one.latest is some(a) and other.latest is some(b) {
+    (from, other_from) = (place_of(a.before, mark), place_of(b.before, mark))
+    prove look_alike(from, other_from)
+    if from is :waiting(_)
+        and to is :inside(bay, position)
+        and other_to is :inside(other_bay, other_position) {
+      enters_by_the_door(a, one.oven, mark, bay, position)
+      enters_by_the_door(b, other.oven, mark, other_bay, other_position)
+    }
+
+    if from is :cooling(_) { prove to is :cooling(_) }
+    if from is :inside(_, _) { prove to is not :waiting(_) }
+    routes_agree(one.oven, other.oven, from, to, other_from, other_to)
+  } else {
+    routes_agree(one.oven, other.oven, to, to, other_to, other_to)
+  }
+}
+
+spec fn are_same_outside(one: Oven, other: Oven) -> Bool {
+  one.out == other.out and one.brownness == other.brownness
+}
+
+// The picture shows that a loaf is inside, but not where.
+spec fn look_alike(one: Place, other: Place) -> Bool {
+  one == other or (one is :inside(_, _) and other is :inside(_, _))
+}
+
+proof fn enters_by_the_door(step: Step, oven: Oven, mark: Mark, bay: Bay, position: Int) {
+  require step.leads_to(oven), mark >= step.before.loaded()
+  require oven.compartment(bay).loaves.get(position) == mark
+  claim door(step.move) == bay
+
+  before = step.before
+  prove oven.compartment(bay).loaves.count_of(mark) > 0 and mark < oven.loaded()
+  prove not before.left.loaves.has(mark)
+    and not before.middle.loaves.has(mark)
+    and not before.right.loaves.has(mark)
+  prove before.state().allows(step.move) and step.move is :load_left | :load_right
+  prove mark == before.loaded()
+  prove if step.move == :load_left { oven.left.loaves.has(mark) }
+  prove if step.move == :load_right { oven.right.loaves.has(mark) }
+}
+
+proof fn routes_agree(
+  one: Oven,
+  other: Oven,
+  from: Place,
+  to: Place,
+  other_from: Place,
+  other_to: Place,
+) {
+  require look_alike(from, other_from), look_alike(to, other_to)
+  require if from is :cooling(_) { to is :cooling(_) }
+  require if from is :inside(_, _) { to is not :waiting(_) }
+  require if from is :waiting(_) and to is :inside(bay, _) {
+    other_to is :inside(other_bay, _) and bay == other_bay
+  }
+
+  claim if not (from is :inside(_, _) and to is :inside(_, _)) {
+    identical(route(:walled, one, from, to), route(:walled, other, other_from, other_to))
+  }
+}
