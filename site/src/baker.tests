@@ -48,3 +48,15 @@ test "the baker reveals a piece at a time, once the player has agreed to the pri
   tab.click("Reveal a piece")
   expect tab.is_visible("“I wouldn't change a thing.”")
 }
+
+test "going back to another oven withdraws a question to the baker, and costs nothing there" {
+  tab = open_bakery(address: "/?oven=2")
+  tab.click("Ovens")
+  tab.click(css(".oven-list a", showing: "Old Contrary"))
+  tab.click("Reveal a piece")
+  tab.back()
+  expect tab.texts(css(".story h2")) == ["The Long Arm"] and not tab.is_visible("Ask her")
+  expect tab.texts(css(".workbench [aria-pressed=true]")) == ["Flap", "2", "2"]
+  tab.click("Reveal a piece")
+  expect tab.is_visible("Ask her")
+}

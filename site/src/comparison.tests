@@ -63,3 +63,14 @@ test "picking a line winds the model back, until the next move" {
   play(tab, "R")
   expect tab.texts(css(".model .is-inside .loaf")) == ["A", "B", "C", "D"]
 }
+
+test "picking the same line again lets the model catch up" {
+  tab = open_bakery()
+  fit(tab, "Left", "rack", 3)
+  fit(tab, "Right", "chute", 2)
+  play(tab, "LRL")
+  for expected in ["Batch 1, after move 1", "Batch 1, after move 3"] {
+    tab.click(css("li:first-child .line"))
+    expect tab.texts(css(".moment")) == [expected]
+  }
+}

@@ -1,6 +1,7 @@
 import test_tabs { BrowserTab, css, open_tab }
+import ./rules/blueprint { Bay, Blueprint }
 import ./rules/oven { spell }
-import ./words { move_name }
+import ./words { bay_name, mechanism_name, move_name }
 
 // Sound is turned off, since only Chromium can play it, and the simulated browser is quicker.
 pub fn open_bakery(address: Str = "/", browser: Str = "player") -> BrowserTab {
@@ -20,6 +21,13 @@ pub fn report(tab: BrowserTab) -> Text { tab.texts(css(".report")).join("") }
 pub fn fit(tab: BrowserTab, bay: Str, kind: Str, capacity: Int) {
   tab.click("{bay} {kind}")
   tab.click("{bay} holds {capacity}")
+}
+
+pub fn assemble(tab: BrowserTab, model: Blueprint) {
+  tab.click(mechanism_name(model.mechanism))
+  for bay in Bay.all {
+    if model.part(bay) is some(part) { fit(tab, bay_name(bay), part.kind.name, part.capacity) }
+  }
 }
 
 pub fn match_first_oven(tab: BrowserTab) {

@@ -1,5 +1,5 @@
 import test_tabs { BrowserTab, css }
-import ./helpers { first_recipe, fit, match_first_oven, open_bakery, play, report }
+import ./helpers { assemble, first_recipe, fit, match_first_oven, open_bakery, play, report }
 
 with test_tabs
 
@@ -110,4 +110,42 @@ test "a question left open in another tab can't take back the star for matching 
   expect stars(matching) == [true, false, false]
   asking.click("Ask her")
   expect stars(matching) == [true, false, false] and stars(asking) == [true, false, false]
+}
+
+test "neither an undo nor a reload wipes out a hint" {
+  tab = open_first_order()
+  play(tab, "L")
+  tab.click("Hint")
+  tab.click("Undo")
+  tab.reload()
+  play(tab, first_recipe)
+  expect stars(tab) == [true, true, false]
+}
+
+test "a revealed piece costs the first star" {
+  tab = open_bakery()
+  tab.click("Reveal a piece")
+  tab.click("Ask her")
+  match_first_oven(tab)
+  play(tab, first_recipe)
+  expect stars(tab) == [false, true, true]
+}
+
+test "each lesson can be matched with its own buttons, and delivered for three stars" {
+  set_time_limit(120s)
+  number = OvenNumber(each(1..=10))
+  order = puzzles.order_for(number)
+  tab = open_bakery(address: "/?oven={number}")
+  assemble(tab, order.blueprint)
+  tab.click("This is the oven")
+  expect tab.texts(css(".count > *")) == ["0 moves", "Par is {order.recipe.size}"]
+  for move in order.recipe { tab.click(words.move_name(move)) }
+
+  // The loaves cool on the board from left to right, just as the ticket lists them.
+  cooling = List.filled_by(order.wishes.size, place => {
+    tab.texts(css(".is-cooling[transform='translate({110 + 54 * place}.0 506.0)'] .loaf")).join("")
+  })
+
+  expect cooling == tab.texts(css(".wishes .is-met .loaf"))
+  expect stars(tab) == [true, true, true]
 }

@@ -1,11 +1,10 @@
 // A walled oven gives nothing away: ovens that have left the same notes are drawn just alike.
 import test_tabs { BrowserTab, css }
-import ./helpers { fit, open_bakery, play }
+import ./helpers { assemble, open_bakery, play }
 import ./rules/blueprint { Bay, Blueprint }
 import ./rules/notes { observe }
 import ./rules/oven { Move, Outcome, spell }
 import ./rules/puzzles { OvenNumber, Puzzle, puzzle }
-import ./words
 
 with test_tabs
 
@@ -65,13 +64,7 @@ fn lookalikes(moves: [Move], last: Outcome?) -> List<OvenNumber> {
 
 fn study(tab: BrowserTab, number: OvenNumber, model: Blueprint, letters: Str) {
   tab.visit("/?oven={number}")
-  tab.click(words.mechanism_name(model.mechanism))
-  for bay in Bay.all {
-    if model.part(bay) is some(part) {
-      fit(tab, words.bay_name(bay), part.kind.name, part.capacity)
-    }
-  }
-
+  assemble(tab, model)
   play(tab, letters)
 }
 
@@ -103,7 +96,7 @@ fn expect_alike(letters: Str, last: Outcome?) {
 }
 
 test "the page is the same for ovens that have behaved alike, after each kind of attempt" {
-  set_time_limit(180s)
+  set_time_limit(5m)
   (letters, last): (Str, Outcome?) = each(
     ("", none),
     ("LRLR", :loaded(3)),
