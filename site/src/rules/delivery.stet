@@ -38,6 +38,8 @@ pub fn Delivery.moves(self, order: Order) -> List<Move> {
   var oven = order.after([]), made = List<Move>()
   for at, move in @attempts {
     invariant oven.state() == order.start().after_all(@attempts[..at])
+
+    // Each attempt so far has been kept just if it was a move.
     invariant made == order.start().allowed(@attempts[..at])
 
     if oven.play(move).is_move() { made.push(move) }

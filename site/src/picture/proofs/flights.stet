@@ -32,10 +32,6 @@ pub proof fn wall_hides_routes(one: Scene, other: Scene, mark: Mark) {
     }
 
     if from is :cooling(_) { prove to is :cooling(_) }
-    if from is :inside(_, _) { prove to is not :waiting(_) }
-    routes_agree(one.oven, other.oven, from, to, other_from, other_to)
-  } else {
-    routes_agree(one.oven, other.oven, to, to, other_to, other_to)
   }
 }
 
@@ -53,33 +49,5 @@ proof fn enters_by_the_door(step: Step, oven: Oven, mark: Mark, bay: Bay, positi
   require oven.compartment(bay).loaves.get(position) == mark
   claim door(step.move) == bay
 
-  before = step.before
   prove oven.compartment(bay).loaves.count_of(mark) > 0 and mark < oven.loaded()
-  prove not before.left.loaves.has(mark)
-    and not before.middle.loaves.has(mark)
-    and not before.right.loaves.has(mark)
-  prove before.state().allows(step.move) and step.move is :load_left | :load_right
-  prove mark == before.loaded()
-  prove if step.move == :load_left { oven.left.loaves.has(mark) }
-  prove if step.move == :load_right { oven.right.loaves.has(mark) }
-}
-
-proof fn routes_agree(
-  one: Oven,
-  other: Oven,
-  from: Place,
-  to: Place,
-  other_from: Place,
-  other_to: Place,
-) {
-  require look_alike(from, other_from), look_alike(to, other_to)
-  require if from is :cooling(_) { to is :cooling(_) }
-  require if from is :inside(_, _) { to is not :waiting(_) }
-  require if from is :waiting(_) and to is :inside(bay, _) {
-    other_to is :inside(other_bay, _) and bay == other_bay
-  }
-
-  claim if not (from is :inside(_, _) and to is :inside(_, _)) {
-    identical(route(:walled, one, from, to), route(:walled, other, other_from, other_to))
-  }
 }

@@ -64,12 +64,6 @@ proof fn likeness_lasts(a: State, b: State, move: Move, wishes: [Wish]) {
   claim are_alike(a.after(move), b.after(move), wishes)
 }
 
-proof fn alike_fare_alike(a: State, b: State, wishes: [Wish]) {
-  require are_alike(a, b, wishes)
-  claim fills(a, wishes) == fills(b, wishes)
-  claim is_ruined(a, wishes) == is_ruined(b, wishes)
-}
-
 // What the search knows of every oven that it keeps.
 spec fn is_kept(state: State, start: State, wishes: [Wish]) -> Bool {
   follows(state, wishes)
@@ -139,6 +133,7 @@ proof fn seen_is_covered(
   }
 }
 
+// Adding a visit leaves covered all that was.
 proof fn cover_stays(found: [Visit], added: Visit, wishes: [Wish]) {
   claim is_covered(found + [added], added.state, added.depth, wishes)
   claim every state: State, depth: Int {
@@ -173,6 +168,7 @@ proof fn nothing_fills(found: [Visit], start: State, wishes: [Wish]) {
   }
 }
 
+// By induction on the moves: each oven along the way is covered, so none of them fills the order.
 proof fn falls_short(found: [Visit], start: State, moves: [Move], wishes: [Wish]) {
   require is_covered(found, start, 0, wishes)
   require every visit in found {
@@ -187,8 +183,6 @@ proof fn falls_short(found: [Visit], start: State, moves: [Move], wishes: [Wish]
     falls_short(found, start, earlier, wishes)
     cover_spreads(found, start.after_all(earlier), earlier.size, move, wishes)
   }
-
-  cover_spreads(found, start.after_all(moves), moves.size, :pull, wishes)
 }
 
 proof fn cover_spreads(found: [Visit], state: State, depth: Int, move: Move, wishes: [Wish]) {
@@ -199,11 +193,11 @@ proof fn cover_spreads(found: [Visit], state: State, depth: Int, move: Move, wis
 
   if found.first_where(visit => visit.depth <= depth and are_alike(visit.state, state, wishes))
       is some(visit) {
-    alike_fare_alike(visit.state, state, wishes)
+    // An oven that's like this one has been explored, and the move keeps the two alike.
     likeness_lasts(visit.state, state, move, wishes)
-    alike_fare_alike(visit.state.after(move), state.after(move), wishes)
     prove is_covered(found, visit.state.after(move), visit.depth + 1, wishes)
   } else {
+    // Otherwise this one was ruined, and it stays so.
     ruin_lasts(state, move, wishes)
   }
 }
