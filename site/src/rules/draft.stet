@@ -3,6 +3,10 @@ import ./blueprint { Bay, Blueprint, Capacity, Kind, Mechanism, Part }
 
 pub data Choice { kind: Kind? = none, capacity: Capacity = 2 }
 
+pub spec fn Choice.is_of(self, part: Part) -> Bool {
+  @kind == part.kind and @capacity == part.capacity
+}
+
 fn Choice.from_part(part: Part?) -> Choice {
   chosen = part else return Choice {}
   Choice { kind: chosen.kind, capacity: chosen.capacity }
@@ -42,6 +46,14 @@ pub fn Draft.part(self, bay: Bay) -> Part? {
 
 // Returns none until every bay has a part.
 pub fn Draft.blueprint(self) -> Blueprint? {
+  claim every model: Blueprint {
+    (result == model)
+      == (@mechanism == model.mechanism
+        and @left.is_of(model.left)
+        and @right.is_of(model.right)
+        and if model.middle is some(part) { @middle.is_of(part) })
+  }
+
   middle = @part(:middle)
   if @mechanism.has_middle and middle is none { return none }
   Blueprint(@mechanism, try @part(:left), try @part(:right), middle: middle)
