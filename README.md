@@ -25,36 +25,61 @@ SPEC.md leaves the details open, and these are the choices made here.
 - **Brownness** counts the move that brings a loaf out, but not the one that puts it in.
 - A **batch** has 26 loaves. A new one starts from an empty oven, and the notebook lists the loaves that were raked out of the last.
 - A **delivery** starts from an empty oven too, and its dough goes in alphabetically.
-- An oven has three **stars**: for matching it with no wrong guess or revealed piece, for delivering, and for delivering in the fewest moves possible with no hint since last starting over.
+- An oven has three **stars**: for matching it with no wrong guess or revealed piece, for delivering, and for delivering in the fewest moves possible with no hint since last starting over. A star is kept until its oven is bricked up.
 
 ## What's proved
 
-These hold for every oven and every sequence of moves. The claims are in site/src/rules.
+These hold for every oven and every sequence of moves. Each is about calls that return, and none says how long a call takes. The files are in site/src/rules, unless a folder is named.
 
-- **No loaf is lost or duplicated.** Each loaf that has been loaded in a batch is in exactly one compartment or has come out exactly once (oven.stet).
-- **Brownness is exact.** A loaf goes in with none, gains one for each move that begins with it inside, and changes at no other time. A pull reports that number (oven.stet).
-- **A full compartment refuses a loaf without disturbing anything.** While there's dough, a door refuses just when its compartment is full. The lever jams just when it would push a loaf into a full one. Either leaves the whole oven as it was, and no compartment ever holds more than its size (oven.stet, compartment.stet).
-- **Every order comes from a working sequence of moves.** An order can't exist without a recipe that fills it from an empty oven (order.stet). This assumes that replaying the recipe returns.
-- A rack gives up its newest loaf and a chute its oldest, and a turn sends a turntable's front loaf to the back (compartment.stet).
-- The baker accepts a model just when it's the hidden oven, part for part (study.stet).
+**The oven** (oven.stet, compartment.stet)
+
+- **No loaf is lost or duplicated.** Each loaf that has been loaded in a batch is in exactly one compartment or has come out exactly once. None gets stuck: while any is inside, two swings of the lever at most let one be pulled.
+- **Brownness is exact.** A loaf goes in with none, gains one for each move that begins with it inside, and changes at no other time. A pull reports that number.
+- **A full compartment refuses a loaf without disturbing anything.** While there's dough, a door refuses just when its compartment is full. The lever jams just when it would push a loaf into a full one. Either leaves the whole oven as it was, and no compartment ever holds more than its size.
+- **Every loaf goes where the rules say.** A door fills its own bay, the lever carries at most one loaf the way that its mechanism says, and the exit takes from the bay that it's open to. A rack gives up its newest loaf and the others their front one, each turntable turns once after every move, and the rest keep their order. rulebook.stet says all this without using the oven's code. That it's the game that was meant is for a reader to judge.
+
+**The order** (order.stet, solver.stet, puzzles.stet, delivery.stet)
+
+- **Every order comes from a working sequence of moves.** An order can't exist without a recipe that fills it from an empty oven, and a number's order is for that number's oven.
+- **Par is the fewest moves possible,** for any tray and any number of fussy loaves.
+- A tray counts as delivered just when all the loaves have come out in order, each as brown as was asked, and as spoiled just when a wrong one has come out. Only real moves are counted.
+- Undo takes back just the last move, leaves the oven as it was before that, and doesn't wipe out a hint.
+- A hint's move is the first of a shortest way. If it says to go back, that's as far as is needed and no further.
+
+**The study** (notes.stet, study.stet, draft.stet)
+
+- The notes have every attempt, with what the hidden oven did. A model fits just when it would have left the same notes, and otherwise it's faulted at the first one that it gets wrong.
+- The count of ovens that fit is exact for the list of suspects that it's given, and the notes never rule out the hidden oven. That the list is the kit's whole range is only tested.
+- The baker accepts a model just when it's the hidden oven, part for part. Before the match, a guess that she shows up or a request for a piece counts as help. Afterward, neither changes anything.
+
+**The stars** (progress.stet, site/src/app.stet)
+
+- The first is shown just when the oven was matched with no help. A move earns the second just when the tray is delivered, and the third just when that took no more than par with no hint on record. That the Hint button records one is only tested.
+- No change that the page makes through `Progress.change` takes back a star or forgets help. The page writes to storage only in game.stet's `change`, which calls that, in turning the sound on or off, and in bricking an oven up, which needs a yes first. Those last claims rest on Stet's experimental model of a page. A save that's edited by hand or can't be read is outside all of this.
+
+**The wall** (site/src/picture/proofs/flights.stet)
+
+- If two walled ovens look the same from outside and answer a move alike, each loaf is given the same route and brownness in both. That the page draws nothing else from the secret is only tested.
 
 ## What's only tested
 
-- That each mechanism sends loaves where its description says, that turntables turn once after each move, and that every loaf can be brought out again.
-- That no two of the 2,430 ovens behave alike, so there's always one right answer and a batch to show up a wrong one. The test covers every pair.
-- That making up an order always ends, and gives a shuffled tray. That par is the fewest moves possible, which is compared with brute force on trays of three. That following the hints always fills the order.
-- Comparing a model with the notes, counting the ovens that fit, undo, stars and saving.
-- All that the page shows, including that the picture of a walled oven gives nothing away. Animations were checked by eye. Sounds are played in a test, but nobody has listened to them.
+- **That a number always gives the same puzzle.** The oven, the order and par are spelled out for the ten lessons and seven other numbers, and 200 more are held to a checksum. Two games that the first version saved are resumed in the page.
+- **That a walled oven gives nothing away.** At the start and after six kinds of attempt, several ovens that have left the same notes are compared, by all of the page's text and labels and by a list of each element's attributes. The secret is still in the page's memory, for anyone who goes looking.
+- That no two of the 2,430 ovens behave alike, so there's always one right answer and a batch to show up a wrong one. The test covers every pair. That each lesson's suspects are all that its kit can build, once each, is covered in full too.
+- That making up an order always ends, and gives a shuffled tray with the right number of fussy loaves. That the solver ends, and that following the hints always fills the order.
+- That the page hands the rules the right oven and order, and all that it shows and saves. Every lesson is played to three stars. Animations were checked by eye. Sounds are played in a test, but nobody has listened to them.
+
+A few things are also checked as the game runs, and would stop that one action with a panic: that a random bake brings out its whole tray, that the baker finds a batch to show up a wrong model, and that a hint finds a way.
 
 ## The code
 
 | In site/src | |
 |-|-|
-| rules/ | The game, with no vars or views. Start at oven.stet. |
+| rules/ | The game, with no vars or views. Start at oven.stet. rulebook.stet and proofs/ are only for the claims, and aren't built. |
 | picture/ | The SVG. flights.stet works out where each loaf goes, and the others draw. |
 | game.stet, comparison.stet | The state. Only the player's moves and choices are saved, and all else is replayed from them. |
 | app.stet and the rest | The page and its panels, each beside its style sheet and its tests. |
 
-A change to a lesson or to the way that orders are made up changes what saved moves mean.
+A change to a lesson or to the way that orders are made up changes what links and saved moves mean. The tests in rules/puzzles.tests and game.tests are there to stop that.
 
 The page uses Stet's look, icons, dialogs, toasts and shortcuts. It leaves out extra/data_table, since the notebook is a list of events that mustn't be sorted or filtered; extra/sortable, since parts are chosen and never put in order; extra/undo, since a delivery is already a list of moves; and tooltips, since the key to the parts has to be readable on a phone.
