@@ -55,7 +55,7 @@ These hold for every oven and every sequence of moves. Each is about calls that 
 **The stars** (progress.stet, site/src/app.stet)
 
 - The first is shown just when the oven was matched with no help. A move earns the second just when the tray is delivered, and the third just when that took no more than par with no hint on record. That the Hint button records one is only tested.
-- No change that the page makes through `Progress.change` takes back a star or forgets help. The page writes to storage only in game.stet's `change`, which calls that, in turning the sound on or off, and in bricking an oven up, which needs a yes first. Those last claims rest on Stet's experimental model of a page. A save that's edited by hand or can't be read is outside all of this.
+- No change that the page makes through `Progress.change` takes back a star or forgets help. The page's saves are written only in game.stet's `change`, which calls that, in turning the sound on or off, and in bricking an oven up, which needs a yes first. Those last claims rest on Stet's experimental model of a page. A save that's edited by hand or can't be read is outside all of this.
 
 **The wall** (site/src/picture/proofs/flights.stet)
 
