@@ -38,3 +38,13 @@ pub fn match_first_oven(tab: BrowserTab) {
 
 // One of the shortest ways to fill the first oven's order, which is for B, D, A and C.
 pub const first_recipe = "LLRP LPP VP"
+
+// Another tab takes these steps while this one is frozen, or is waiting behind the Back button. So
+// this one hears only how they ended. Returns the other tab.
+pub fn sleep_through(tab: BrowserTab, steps: fn(BrowserTab)) -> BrowserTab {
+  other = open_bakery(address: tab.address(), browser: "awake")
+  other.store(:local, "bakery", tab.stored(:local, "bakery") else panic("the game has begun"))
+  steps(other)
+  tab.store(:local, "bakery", other.stored(:local, "bakery") else panic("it was just stored"))
+  other
+}

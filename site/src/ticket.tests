@@ -149,3 +149,17 @@ test "each lesson can be matched with its own buttons, and delivered for three s
   expect cooling == tab.texts(css(".wishes .is-met .loaf"))
   expect stars(tab) == [true, true, true]
 }
+
+test "a hint goes when its tab wakes to find other moves, even if there are as many" {
+  tab = open_first_order()
+  play(tab, "LL")
+  tab.click("Hint")
+  expect shown_advice(tab) == "The baker's next move: load right."
+  _ = helpers.sleep_through(tab, other => {
+    for _ in 0..2 { other.click("Undo") }
+    play(other, "RR")
+  })
+
+  expect tab.attribute(css(".trail li:first-child"), "aria-label") == "Load right"
+  expect shown_advice(tab).starts_with("The dough goes in alphabetically")
+}
