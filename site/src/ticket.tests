@@ -1,5 +1,6 @@
 import test_tabs { BrowserTab, css }
 import ./helpers { assemble, first_recipe, fit, match_first_oven, open_bakery, play, report }
+import ./rules/oven { Move }
 
 with test_tabs
 
@@ -162,4 +163,33 @@ test "a hint goes when its tab wakes to find other moves, even if there are as m
 
   expect tab.attribute(css(".trail li:first-child"), "aria-label") == "Load right"
   expect shown_advice(tab).starts_with("The dough goes in alphabetically")
+}
+
+// In each pair, the first move is made before the tab sleeps, and the second takes its place.
+type Swaps = List<(Move, Move)> where it.size <= 4
+
+// The picture's handles can be clicked even when a tray is spoiled.
+fn attempt(tab: BrowserTab, move: Move) {
+  tab.click(css(if move == :pull { ".bakehouse .exit" } else { ".bakehouse .{move.name}" }))
+}
+
+test "a tab that wakes shows the delivery as it now is, with no hint or with the right one" (
+  swaps: Swaps,
+  extra: Move?,
+) {
+  set_time_limit(120s)
+  tab = open_first_order()
+  for (move, _) in swaps { attempt(tab, move) }
+  tab.click("Hint")
+  awake = helpers.sleep_through(tab, other => {
+    other.click("Start over")
+    other.click("Hint")
+    for (_, move) in swaps { attempt(other, move) }
+    if extra is some(move) { attempt(other, move) }
+  })
+
+  awake.reload()
+  without_hint = awake.screen()
+  awake.click("Hint")
+  expect tab.screen() == without_hint or tab.screen() == awake.screen()
 }
