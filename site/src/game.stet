@@ -4,7 +4,7 @@ import router
 import storage
 import ./picture/flights { Scene }
 import ./rules/blueprint { Bay, Capacity, Kind, Mechanism }
-import ./rules/delivery { Delivery, Hint }
+import ./rules/delivery { Delivery }
 import ./rules/draft { Correction }
 import ./rules/notes { batch_size, count_fitting }
 import ./rules/oven { Move, Oven }
@@ -108,10 +108,7 @@ pub fn undo() {
 
 pub fn restart_delivery() { change(it => it.delivery = Delivery {}) }
 
-pub fn take_hint() -> Hint? {
-  change(it => it.delivery.had_hint = true)
-  @progress.delivery.hint(@order)
-}
+pub fn record_hint() { change(it => it.delivery.had_hint = true) }
 
 pub fn forget(oven_number: OvenNumber) {
   @store.change(it => it.ovens.retain((tried, _) => tried != oven_number))

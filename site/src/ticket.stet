@@ -3,7 +3,7 @@ import icons { Icon }
 import ./game
 import ./oven_panel { MoveIcon }
 import ./picture/loaves { LoafBadge }
-import ./rules/delivery { Hint }
+import ./rules/delivery { Delivery, Hint }
 import ./rules/order { Wish }
 import ./rules/puzzles { OvenNumber, lessons }
 import ./stars { StarList }
@@ -70,29 +70,27 @@ view Tally() {
 }
 
 view Corrections() {
-  var hint: Hint? = none
-  live has_begun = not game.progress.delivery.moves(game.order).is_empty()
+  live delivery = game.progress.delivery
+  live has_begun = not @delivery.moves(game.order).is_empty()
 
-  task forget_hint {
-    restart on game.scene.beat
+  // The hint itself isn't kept, since another tab may change the delivery at any time.
+  var asked_about: Delivery? = none
+  live hint = if @asked_about == @delivery { @delivery.hint(game.order) } else { none }
 
-    @hint = none
+  fn ask_for_hint() {
+    game.record_hint()
+    @asked_about = game.progress.delivery
   }
 
-  <p class="advice" class.is-spoiled={game.status == :spoiled} role="status">
-    {advice(if game.progress.delivery.had_hint { @hint } else { none })}
-  </p>
+  <p class="advice" class.is-spoiled={game.status == :spoiled} role="status">{advice(@hint)}</p>
   <div class="buttons">
     <button disabled={not @has_begun} on.click={game.undo()}>
       <Icon name={icons.undo_2}/>"Undo"
     </button>
-    <button
-      disabled={not @has_begun and not game.progress.delivery.had_hint}
-      on.click={game.restart_delivery()}
-    >
+    <button disabled={not @has_begun and not @delivery.had_hint} on.click={game.restart_delivery()}>
       <Icon name={icons.rotate_ccw}/>"Start over"
     </button>
-    <button on.click={@hint = game.take_hint()}><Icon name={icons.lightbulb}/>"Hint"</button>
+    <button on.click={ask_for_hint()}><Icon name={icons.lightbulb}/>"Hint"</button>
   </div>
 }
 
