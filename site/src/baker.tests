@@ -60,3 +60,13 @@ test "going back to another oven withdraws a question to the baker, and costs no
   tab.click("Reveal a piece")
   expect tab.is_visible("Ask her")
 }
+
+test "what the baker said of one oven isn't left over the next" {
+  tab = open_bakery()
+  tab.click("Reveal a piece")
+  tab.click("Ask her")
+  expect tab.is_visible("“The left one is a rack that holds 3.”")
+  tab.click("Ovens")
+  tab.click(css(".oven-list a", showing: "The Long Arm"))
+  expect not tab.is_visible("“The left one is a rack that holds 3.”")
+}
