@@ -1,4 +1,4 @@
-import test_tabs { css }
+import test_tabs { BrowserTab, css }
 import ./helpers { first_recipe, fit, match_first_oven, open_bakery, play }
 
 with test_tabs
@@ -76,4 +76,47 @@ test "two tabs take turns at one oven without losing a move" {
   match_first_oven(other)
   play(one, "L")
   expect other.texts(css(".count strong")) == ["1 move"]
+}
+
+type Doing = experiment | pick_a_line | reveal | guess_wrong | guess_right | hint
+type Doings = List<Doing> where it.size <= 4
+
+// This is for the first oven, and passes over whatever can't be done just now.
+fn try_doing(tab: BrowserTab, doing: Doing) {
+  is_matched = tab.count(css(".ticket")) == 1
+  match doing {
+    :experiment => tab.press("left")
+    :hint => if is_matched { tab.click("Hint") }
+    _ if is_matched => {}
+    :pick_a_line => {
+      tab.press("up")
+      fit(tab, "Left", "rack", 3)
+      fit(tab, "Right", "chute", 2)
+      tab.click(css("ol:first-of-type li:first-child .line"))
+    }
+    :reveal => {
+      tab.click("Reveal a piece")
+      if tab.is_visible("Ask her") { tab.click("Ask her") }
+    }
+    :guess_wrong => {
+      fit(tab, "Left", "rack", 3)
+      fit(tab, "Right", "chute", 3)
+      if tab.is_enabled("This is the oven") { tab.click("This is the oven") }
+    }
+    :guess_right => match_first_oven(tab)
+  }
+}
+
+test "nothing that's done at one oven shows at another" (doings: Doings) {
+  set_time_limit(120s)
+  tab = open_bakery(address: "/?oven=2")
+  fit(tab, "Left", "rack", 2)
+  fit(tab, "Right", "rack", 2)
+  play(tab, "LL")
+  as_it_was = tab.screen()
+  tab.click("Ovens")
+  tab.click(css(".oven-list a", showing: "The Apprentice"))
+  for doing in doings { try_doing(tab, doing) }
+  tab.back()
+  expect tab.screen() == as_it_was
 }
