@@ -23,6 +23,20 @@ pub view BakerButtons() {
   </div>
 }
 
+// Only a toast that has a button can be taken down, by stopping its caller.
+action say(remark: Text, kind: toasts.Kind = :info) {
+  restart if running
+
+  _ = await toasts.show_with_button(remark, "OK", kind: kind)
+}
+
+// Over another oven, her words would be a false clue.
+task fall_silent {
+  restart on game.number
+
+  say.stop()
+}
+
 fn submit() {
   match game.submit_model() {
     :matched => {
@@ -30,7 +44,7 @@ fn submit() {
       Window.focus("oven-name")
       sound.falling_bricks()
     }
-    :shown_up => toasts.show("Not quite. The baker has run a batch that shows why.", kind: :warning)
+    :shown_up => say("Not quite. The baker has run a batch that shows why.", kind: :warning)
     :not_ready => {}
   }
 }
@@ -48,7 +62,7 @@ fn ask_for_part() {
     if not is_sure or game.number != number { return }
   }
 
-  toasts.show(match game.ask_for_part() {
+  say(match game.ask_for_part() {
     some(:mechanism(mechanism)) =>
       "“The lever works the {words.mechanism_name(mechanism).lower_ascii()}.”"
     some(:part(bay, part)) => "“The {bay.name} one is {words.part_name(part)}.”"

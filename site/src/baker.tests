@@ -70,3 +70,15 @@ test "what the baker said of one oven isn't left over the next" {
   tab.click(css(".oven-list a", showing: "The Long Arm"))
   expect not tab.is_visible("“The left one is a rack that holds 3.”")
 }
+
+test "nor is her answer to a wrong guess" {
+  tab = open_bakery(address: "/?oven=2")
+  tab.click("Ovens")
+  tab.click(css(".oven-list a", showing: "The Apprentice"))
+  fit(tab, "Left", "rack", 3)
+  fit(tab, "Right", "chute", 3)
+  tab.click("This is the oven")
+  expect tab.is_visible("Not quite. The baker has run a batch that shows why.")
+  tab.back()
+  expect not tab.is_visible("Not quite. The baker has run a batch that shows why.")
+}
