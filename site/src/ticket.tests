@@ -193,3 +193,12 @@ test "a tab that wakes shows the delivery as it now is, with no hint or with the
   awake.click("Hint")
   expect tab.screen() == without_hint or tab.screen() == awake.screen()
 }
+
+test "a spoiled ticket doesn't point to a loaf to pull next" {
+  tab = open_first_order()
+  play(tab, "LP")
+  expect shown_advice(tab) == "That was loaf A, and B had to be next. Undo, or start over."
+  expect tab.count(css(".wishes [aria-current]")) == 0
+  tab.click("Undo")
+  expect tab.texts(css(".wishes [aria-current] .loaf")) == ["B"]
+}
