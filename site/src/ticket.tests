@@ -1,6 +1,6 @@
 import test_tabs { BrowserTab, css }
 import ./helpers { assemble, first_recipe, fit, match_first_oven, open_bakery, play, report }
-import ./rules/oven { Move }
+import ./rules/oven { Move, spell }
 
 with test_tabs
 
@@ -201,4 +201,26 @@ test "a spoiled ticket doesn't point to a loaf to pull next" {
   expect tab.count(css(".wishes [aria-current]")) == 0
   tab.click("Undo")
   expect tab.texts(css(".wishes [aria-current] .loaf")) == ["B"]
+}
+
+type Detour = List<Move> where it.size <= 5
+
+test "the ticket's marks are true of the loaves that have come out" (start: u8, detour: Detour) {
+  set_time_limit(120s)
+  wanted: List<Text> = ["B", "D", "A", "C"]
+  recipe = spell(first_recipe)
+  tab = open_first_order()
+  var out = List<Text>()
+  for move in recipe[..Int(start) % (recipe.size + 1)] + detour {
+    if tab.is_disabled("Work lever") { break }
+    attempt(tab, move)
+    if report(tab).strip_prefix("Out comes loaf ") is some(rest) { out.push(rest[..1]) }
+  }
+
+  right = if out == wanted[..out.size] { out.size } else { out.size - 1 }
+  next = wanted[right..min(right + 1, wanted.size)].list()
+  (missed, current) = if right < out.size { (next, List<Text>()) } else { (List<Text>(), next) }
+  expect tab.texts(css(".wishes .is-met .loaf")) == wanted[..right]
+  expect tab.texts(css(".wishes .is-missed .loaf")) == missed
+  expect tab.texts(css(".wishes [aria-current] .loaf")) == current
 }
