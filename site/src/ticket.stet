@@ -35,7 +35,7 @@ view WishCard(place: Int, wish: Wish) {
   <li
     class.is-met={@is_met}
     class.is-missed={@is_missed}
-    aria-current={if place == @oven.out.size { "step" }}
+    aria-current={if place == @oven.out.size and game.status == :under_way { "step" }}
   >
     <LoafBadge mark={wish.mark} brownness={wish.brownness else golden}/>
     if wish.brownness is some(brownness) {
