@@ -1,5 +1,6 @@
 import test_tabs { css, wait }
 import ./helpers { fit, match_first_oven, open_bakery, play }
+import ./rules/puzzles
 
 with test_tabs
 
@@ -42,4 +43,16 @@ test "clicking about at random never breaks the page" {
   tab = open_bakery()
   if each(false, true) { match_first_oven(tab) }
   tab.run_random_steps(60)
+}
+
+test "the model's buttons and the ticket's fit a window that's 320 wide" {
+  set_time_limit(120s)
+  tab = open_bakery(address: "/?oven=10")
+  tab.resize(320, 568)
+  if each(false, true) {
+    helpers.assemble(tab, puzzles.puzzle(10).blueprint)
+    tab.click("This is the oven")
+  }
+
+  expect not tab.overflows_horizontally(css("html"))
 }
