@@ -1,6 +1,7 @@
 import test_tabs { css, wait }
 import ./helpers { fit, match_first_oven, open_bakery, play }
 import ./rules/puzzles
+import ./words
 
 with test_tabs
 
@@ -55,4 +56,33 @@ test "the model's buttons and the ticket's fit a window that's 320 wide" {
   }
 
   expect not tab.overflows_horizontally(css("html"))
+}
+
+type Screen = study | delivery | receipt | oven_list | help
+
+// Each layout is tightest at its least width, which is one more than a style sheet's max-width.
+const tight_widths = [320, 361, 441, 561, 681, 821, 1101]
+
+test "nothing spills out of its panel or its button, on any screen, from 320 wide" {
+  set_time_limit(120s)
+  screen = each(Screen.study, :delivery, :receipt, :oven_list, :help)
+  order = puzzles.order_for(10)
+  tab = open_bakery(address: "/?oven=10")
+  helpers.assemble(tab, order.blueprint)
+  play(tab, "LRV")
+  if screen is :delivery | :receipt { tab.click("This is the oven") }
+  if screen == :receipt {
+    for move in order.recipe { tab.click(words.move_name(move)) }
+  }
+
+  if screen == :oven_list { tab.click("Ovens") }
+  if screen == :help { tab.click("How to play") }
+  for width in tight_widths {
+    tab.resize(width, 740)
+    spilling = ["html", ".top-bar", "section", "dialog", "button", "a"].filter(box => {
+      tab.count(css(box)) > 0 and tab.overflows_horizontally(css(box))
+    })
+
+    expect (width, spilling) == (width, [])
+  }
 }
