@@ -61,7 +61,10 @@ test "the model's buttons and the ticket's fit a window that's 320 wide" {
 type Screen = study | delivery | receipt | oven_list | help
 
 // Each layout is tightest at its least width, which is one more than a style sheet's max-width.
-const tight_widths = [320, 361, 441, 561, 681, 821, 1101]
+const tight_widths = [320, 360, 441, 561, 681, 821, 1101]
+
+// The oven's panel isn't here, since on a phone its picture is meant to reach into the margins.
+const boxes: List<Text> = ["html", ".top-bar", ".paper", ".workbench", "dialog", "button", "a"]
 
 test "nothing spills out of its panel or its button, on any screen, from 320 wide" {
   set_time_limit(120s)
@@ -79,10 +82,7 @@ test "nothing spills out of its panel or its button, on any screen, from 320 wid
   if screen == :help { tab.click("How to play") }
   for width in tight_widths {
     tab.resize(width, 740)
-    spilling = ["html", ".top-bar", "section", "dialog", "button", "a"].filter(box => {
-      tab.count(css(box)) > 0 and tab.overflows_horizontally(css(box))
-    })
-
+    spilling = boxes.filter(box => tab.count(css(box)) > 0 and tab.overflows_horizontally(css(box)))
     expect (width, spilling) == (width, [])
   }
 }

@@ -21,5 +21,5 @@ strong { color: var(--cream); }
 .help li { margin-block: 0.25rem; }
 .help footer { display: flex; justify-content: end; margin: 0; }
 
-.shades { display: flex; justify-content: center; gap: 0.5rem; font-size: 1.1rem; }
+.shades { display: flex; flex-wrap: wrap; justify-content: center; gap: 0.5rem; font-size: 1.1rem; }
 .shades span { display: grid; justify-items: center; }

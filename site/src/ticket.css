@@ -1,4 +1,4 @@
-.ticket { display: grid; gap: 0.8rem; align-self: start; padding: 1.1rem 1.3rem 1.2rem; }
+.ticket { display: grid; grid-template-columns: minmax(0, 1fr); gap: 0.8rem; align-self: start; padding: 1.1rem 1.3rem 1.2rem; }
 
 .matched { margin: 0 0 0.2rem; font-size: 0.85rem; font-weight: 700; color: #2f6f3a; }
 h3 { margin: 0; font-size: 1.3rem; }
@@ -52,8 +52,13 @@ strong.shade { color: #8f2f12; }
 .is-spoiled { background: #f6d5c3; color: #7d1d09; }
 .is-delivered { justify-content: center; background: #2f6f3a; color: white; font: 700 1.4rem var(--font-heading); }
 
-.buttons { display: flex; gap: 0.5rem; }
+.buttons { display: flex; flex-wrap: wrap; gap: 0.5rem; }
 .buttons > * { flex: 1; min-height: 2.6rem; padding-inline: 0.4rem; }
+
+@media (max-width: 359px) {
+  .ticket { padding-inline: 0.5rem; }
+  .wishes { gap: 0.2rem; }
+}
 
 @media (prefers-reduced-motion: no-preference) {
   .ticket { animation: arrive 0.7s 0.6s ease-out backwards; }

@@ -67,3 +67,11 @@ h3 { margin: 0; font-size: 1.15rem; }
   .holds { display: none; }
   .options button { padding: 0 0.15rem; }
 }
+
+@media (max-width: 359px) {
+  .chooser { gap: 0.25rem; }
+  .name { width: 2.6rem; }
+  .explanation { margin-left: 2.85rem; }
+  .mechanisms { grid-template-columns: repeat(2, 1fr); }
+  .options button { min-width: 1.6rem; }
+}
