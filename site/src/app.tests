@@ -86,3 +86,14 @@ test "nothing spills out of its panel or its button, on any screen, from 320 wid
     expect (width, spilling) == (width, [])
   }
 }
+
+test "the player is told of a save that can't be read, before a move replaces it" {
+  tab = open_bakery()
+  expect tab.count(css(".unreadable")) == 0
+  damaged = `{"ovens":[[1,{"has_delivered":true}],[2,{"study":{"current":{"moves":["knead"]}}}]]}`
+  tab.store(:local, "bakery", damaged)
+  tab.reload()
+  expect tab.count(css(".unreadable")) == 1 and tab.stored(:local, "bakery") == damaged
+  play(tab, "L")
+  expect tab.count(css(".unreadable")) == 0 and tab.stored(:local, "bakery.unread") == damaged
+}
