@@ -36,3 +36,15 @@ test "an old save of a delivery can be finished in par, even at the very last ov
   expect tab.count(css(".star-list .is-earned")) == 3
   expect tab.is_visible("Bake it again") and tab.count(css(".ticket a")) == 0
 }
+
+test "a damaged save is either played on from, or said to be unreadable" (at: u16, length: u8) {
+  set_time_limit(120s)
+  start = Int(at) % first_save.size
+  end = min(start + Int(length), first_save.size)
+  damaged = concat([first_save[..start], first_save[end..]]).utf8_lossy()
+  tab = open_bakery(address: "/?oven=4711")
+  tab.store(:local, "bakery", damaged)
+  tab.reload()
+  expect tab.count(css(".unreadable")) == Int(json.try_decode<Saved>(damaged) is none)
+  expect tab.stored(:local, "bakery") == damaged
+}
