@@ -25,6 +25,8 @@ h2, h3 { font-family: var(--font-heading); }
 .top-bar button { color: var(--cream); }
 .top-bar button:not(:hover) { background: none; }
 
+.unreadable { margin: 0 0 0.75rem; }
+
 .story {
   display: flex;
   flex-wrap: wrap;

@@ -53,6 +53,11 @@ view Page() {
 
 view Bakery() {
   <main>
+    if game.is_save_unreadable {
+      <p class="unreadable alert warning" role="alert">
+        "Your saved notes and stars can't be read. If you play on, every oven starts afresh."
+      </p>
+    }
     <hgroup class="story">
       <h2 id="oven-name" tabindex="-1">{game.puzzle.name}</h2>
       <p>{game.puzzle.story}</p>

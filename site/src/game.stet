@@ -17,6 +17,7 @@ data Saved { ovens: Map<OvenNumber, Progress> = Map() }
 Saved is Json
 
 live store = storage.slot("bakery", Saved {})
+pub live is_save_unreadable = @store.is_unreadable
 
 live number_in_address = OvenNumber.of(router.query("oven")?.to_int() else 0)
 
