@@ -72,8 +72,13 @@ pub fn Progress.change<R: Owned>(edit self, make_change: pure fn(edit Progress) 
     if before.has(star) { @has(star) }
   }
 
-  // Help is never forgotten.
+  // No note is ever lost, and the wall never goes back up.
+  claim @study.keeps_notes_of(before.study)
+  claim if before.study.is_matched { @study.is_matched }
+
+  // Help is never forgotten, and a hint only goes with all of its delivery's moves.
   claim if before.study.had_help { @study.had_help }
+  claim if before.delivery.had_hint { @delivery.had_hint or @delivery.attempts.is_empty() }
 
   // Nobody delivers through the wall, or makes par on a hint.
   claim if @has(:delivered) and not before.has(:delivered) { before.study.is_matched }

@@ -18,6 +18,15 @@ pub data Study {
 
 pub fn Study.batches(self) -> List<Batch> { @finished + [@current] }
 
+// Each of the earlier batches is still in its place, and begins with the moves that it had.
+pub spec fn Study.keeps_notes_of(self, earlier: Study) -> Bool {
+  batches = @finished + [@current]
+  earlier.finished.size <= @finished.size
+    and every index, batch in earlier.finished + [earlier.current] {
+      batches[index].moves.starts_with(batch.moves)
+    }
+}
+
 pub fn Study.notes(self, truth: Blueprint) -> List<List<Note>> {
   // Every attempt of every batch is written down, with what the hidden oven did.
   claim result.size == @finished.size + 1
@@ -63,6 +72,16 @@ pub fn Study.submit(edit self, truth: Blueprint) -> Verdict {
   claim @had_help == (old @had_help or result == :shown_up)
   claim if result == :not_ready { self == old self }
   claim if old @is_matched { self == old self }
+
+  // A wrong model is shown up just when it fits the notes, so no real guess is free.
+  claim (result == :shown_up)
+    == (not old @is_matched
+      and old @draft.blueprint() is some(guess)
+      and guess != truth
+      and explains_all(guess, (old self).notes(truth)))
+
+  // The baker's batch takes nothing from the player.
+  claim @keeps_notes_of(old self) and @draft == old @draft
 
   model = @draft.blueprint() else return :not_ready
   if model == truth {
