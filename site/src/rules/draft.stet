@@ -65,6 +65,20 @@ pub type Correction = mechanism(Mechanism) | part(bay: Bay, part: Part)
 pub fn Draft.correct(edit self, truth: Blueprint) -> Correction? {
   claim (result is none) == (old @blueprint() == truth)
 
+  // What's said is true, and is the only change to the draft.
+  spec before = old self
+  claim match result {
+    some(:mechanism(mechanism)) => mechanism == truth.mechanism
+      and mechanism != before.mechanism
+      and self == Draft { ..before, mechanism }
+    some(:part(bay, part)) => truth.part(bay) == part
+      and @part(bay) == part
+      and before.part(bay) != part
+      and @mechanism == before.mechanism
+      and every other: Bay { other == bay or @choice(other) == before.choice(other) }
+    none => self == before
+  }
+
   if @mechanism != truth.mechanism {
     @mechanism = truth.mechanism
     return :mechanism(truth.mechanism)

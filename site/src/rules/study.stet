@@ -80,7 +80,11 @@ pub fn Study.submit(edit self, truth: Blueprint) -> Verdict {
       and guess != truth
       and explains_all(guess, (old self).notes(truth)))
 
-  // The baker's batch takes nothing from the player.
+  // The baker's batch rules the guess out, and takes nothing from the player.
+  claim if result == :shown_up and @draft.blueprint() is some(guess) {
+    inspection.shows_up(truth, guess, @current.moves)
+  }
+
   claim @keeps_notes_of(old self) and @draft == old @draft
 
   model = @draft.blueprint() else return :not_ready
@@ -101,6 +105,11 @@ pub fn Study.submit(edit self, truth: Blueprint) -> Verdict {
 pub fn Study.ask_for_part(edit self, truth: Blueprint) -> Correction? {
   claim if old @is_matched { result is none and self == old self } else { @had_help }
   claim self == Study { ..old self, draft: @draft, had_help: @had_help }
+
+  // The baker never misleads, and only finds nothing to change in a model that's right.
+  claim if not old @is_matched { (result is none) == (old @draft.blueprint() == truth) }
+  claim if result is some(:mechanism(said)) { said == truth.mechanism and said == @draft.mechanism }
+  claim if result is some(:part(bay, said)) { truth.part(bay) == said and @draft.part(bay) == said }
 
   if @is_matched { return none }
   @had_help = true
