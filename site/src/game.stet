@@ -16,6 +16,29 @@ import ./sound
 data Saved { ovens: Map<OvenNumber, Progress> = Map() }
 Saved is Json
 
+spec fn Saved.is_same_except_at(self, earlier: Saved, number: OvenNumber) -> Bool {
+  every other: OvenNumber {
+    other == number or @ovens.get(other) == earlier.ovens.get(other)
+  }
+}
+
+fn Saved.change<R: Owned>(
+  edit self,
+  number: OvenNumber,
+  make_change: pure fn(edit Progress) -> R,
+) -> R {
+  // Whatever is done at one oven, the others keep their notes and stars.
+  claim @is_same_except_at(old self, number)
+
+  @ovens.get_or_insert(number, Progress {}).change(make_change)
+}
+
+fn Saved.forget(edit self, number: OvenNumber) {
+  claim not @ovens.has(number) and @is_same_except_at(old self, number)
+
+  @ovens.retain((tried, _) => tried != number)
+}
+
 live store = storage.slot("bakery", Saved {})
 pub live is_save_unreadable = @store.is_unreadable
 
@@ -71,7 +94,7 @@ pub live scene = {
 
 fn change<R: Owned>(make_change: pure fn(edit Progress) -> R) -> R {
   playing = @number
-  @store.change(it => it.ovens.get_or_insert(playing, Progress {}).change(make_change))
+  @store.change(it => it.change(playing, make_change))
 }
 
 pub fn play(move: Move) {
@@ -111,6 +134,4 @@ pub fn restart_delivery() { change(it => it.delivery = Delivery {}) }
 
 pub fn record_hint() { change(it => it.delivery.had_hint = true) }
 
-pub fn forget(oven_number: OvenNumber) {
-  @store.change(it => it.ovens.retain((tried, _) => tried != oven_number))
-}
+pub fn forget(oven_number: OvenNumber) { @store.change(it => it.forget(oven_number)) }
