@@ -1,5 +1,5 @@
 import ./blueprint { chute, rack }
-import ./oven { spell }
+import ./oven { replay, spell }
 
 const hidden = Blueprint(:flap, rack(2), chute(3))
 
@@ -26,4 +26,27 @@ test "a model fits just when it would have left the same notes" (
   notes = observe(truth, moves)
   expect fits(truth, [notes])
   expect fits(model, [notes]) == (observe(model, moves) == notes)
+}
+
+test "the loaves that are listed as raked out are just those that the oven holds" (
+  blueprint: Blueprint,
+  moves: List<Move>,
+) {
+  oven = replay(blueprint, batch_size, moves)
+  held = oven.left.loaves + oven.middle.loaves + oven.right.loaves
+  expect left_inside(observe(blueprint, moves)) == held.sorted()
+}
+
+test "a loaf's brownness is the difference between its two numbers in the notebook" (
+  blueprint: Blueprint,
+  moves: List<Move>,
+) {
+  notes = observe(blueprint, moves)
+  for index, note in notes {
+    :pulled(mark, brownness) = note.outcome else continue
+    went_in = notes.find_where(earlier => earlier.outcome == :loaded(mark)) else panic("it went in")
+    expect move_number(notes, went_in).map(number => number + brownness)
+      == move_number(notes, index)
+    expect move_number(notes, index) is not none
+  }
 }
