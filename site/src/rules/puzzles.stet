@@ -119,6 +119,7 @@ pub fn name_of(number: OvenNumber) -> Text {
 pub fn puzzle(number: OvenNumber) -> Puzzle {
   if lessons.get(number - 1) is some(lesson) { return lesson }
 
+  // Links and saves rely on these draws, so use only calls that `stet doc random` says won't change.
   var rng = random.new(number)
   blueprints = full_kit.blueprints()
   Puzzle {
@@ -127,7 +128,7 @@ pub fn puzzle(number: OvenNumber) -> Puzzle {
     customer: lessons[rng.below(lessons.size)].customer,
     kit: full_kit,
     blueprint: blueprints[rng.below(blueprints.size)],
-    tray_size: rng.between(5, 6),
+    tray_size: 5 + rng.below(2),
     fussy_count: rng.below(3),
   }
 }
