@@ -48,3 +48,15 @@ test "a damaged save is either played on from, or said to be unreadable" (at: u1
   expect tab.count(css(".unreadable")) == Int(json.try_decode<Saved>(damaged) is none)
   expect tab.stored(:local, "bakery") == damaged
 }
+
+test "a save that was edited by hand never breaks the page" (progress: Progress, lesson: u8) {
+  set_time_limit(120s)
+  chosen = OvenNumber(1 + Int(lesson) % lessons.size)
+  tab = open_bakery(address: "/?oven={chosen}")
+  tab.store(:local, "bakery", json.encode(Saved { ovens: Map.of([chosen], n => (n, progress)) }))
+  tab.reload()
+  for name in ["left", "up", "down", "z"] { tab.press(name) }
+  if progress.study.is_matched and tab.is_visible("Hint") { tab.click("Hint") }
+  expect tab.count(css(".bakehouse")) == 1
+  expect tab.count(css(if progress.study.is_matched { ".advice" } else { ".verdict" })) == 1
+}
