@@ -15,6 +15,13 @@ It's written in Stet, whose pages are experimental. It has been tried only in Ch
     stet test           # runs the tests, a few of them in Chromium
     stet release        # writes the site to site/dist
 
+## Questions for the owner
+
+- **Should a hint cost the third star for good?** A player can follow the hints to the end, start over, repeat the moves and earn "Deliver it in par, with no hints". Bricking an oven up does the same for the first star. The alternative is to remember help for ever, so that one hint puts a star out of reach.
+- **Should the notebook stay after the match?** It's still saved, but the page never shows it again.
+- **Should one damaged oven cost the others?** Saving each by itself would prevent that, but means moving everyone's saves.
+- **May a determined player look behind the wall?** The oven is worked out in the browser from its number. Hiding it would take a server.
+
 ## The rules
 
 SPEC.md leaves the details open, and these are the choices made here.
@@ -26,6 +33,7 @@ SPEC.md leaves the details open, and these are the choices made here.
 - A **batch** has 26 loaves. A new one starts from an empty oven, and the notebook lists the loaves that were raked out of the last.
 - A **delivery** starts from an empty oven too, and its dough goes in alphabetically.
 - An oven has three **stars**: for matching it with no wrong guess or revealed piece, for delivering, and for delivering in the fewest moves possible with no hint since last starting over. A star is kept until its oven is bricked up.
+- All the ovens share one **save**. If any of it can't be read, the page says so, and playing on starts every oven afresh. The old text is then kept in the browser's storage, as `bakery.unread`.
 
 ## What's proved
 
@@ -46,16 +54,19 @@ These hold for every oven and every sequence of moves. Each is about calls that 
 - Undo takes back just the last move, leaves the oven as it was before that, and doesn't wipe out a hint.
 - A hint's move is the first of a shortest way. If it says to go back, that's as far as is needed and no further.
 
-**The study** (notes.stet, study.stet, draft.stet)
+**The study** (notes.stet, study.stet, draft.stet, inspection.stet)
 
 - The notes have every attempt, with what the hidden oven did. A model fits just when it would have left the same notes, and otherwise it's faulted at the first one that it gets wrong.
 - The count of ovens that fit is exact for the list of suspects that it's given, and the notes never rule out the hidden oven. That the list is the kit's whole range is only tested.
-- The baker accepts a model just when it's the hidden oven, part for part. Before the match, a guess that she shows up or a request for a piece counts as help. Afterward, neither changes anything.
+- The baker accepts a model just when it's the hidden oven, part for part. Before the match, she shows up a wrong one just when it fits the notes, with a batch that rules it out. That or a request for a piece counts as help. Afterward, neither changes anything.
+- A piece that she reveals is the hidden oven's, and nothing else in the model changes.
 
-**The stars** (progress.stet, site/src/app.stet)
+**The stars and the save** (progress.stet, site/src/game.stet, site/src/app.stet)
 
 - The first is shown just when the oven was matched with no help. A move earns the second just when the tray is delivered, and the third just when that took no more than par with no hint on record. That the Hint button records one is only tested.
-- No change that the page makes through `Progress.change` takes back a star or forgets help. The page's saves are written only in game.stet's `change`, which calls that, in turning the sound on or off, and in bricking an oven up, which needs a yes first. Those last claims rest on Stet's experimental model of a page. A save that's edited by hand or can't be read is outside all of this.
+- No change that the page makes through `Progress.change` takes back a star, loses a note, puts the wall back or forgets help, and a hint is only forgotten with all of its delivery's moves. That no other button hands out a star is only tested.
+- `Saved.change` and `Saved.forget` leave every other oven as it was.
+- The page's saves are written only in game.stet's `change`, in turning the sound on or off, and in bricking an oven up, which needs a yes first. Those claims rest on Stet's experimental model of a page. That the first and the last go through the functions above isn't proved, and a save that's edited by hand or can't be read is outside all of this.
 
 **The wall** (site/src/picture/proofs/flights.stet)
 
@@ -67,6 +78,8 @@ These hold for every oven and every sequence of moves. Each is about calls that 
 - **That a walled oven gives nothing away.** At the start and after six kinds of attempt, several ovens that have left the same notes are compared, by all of the page's text and labels and by a list of each element's attributes. The secret is still in the page's memory, for anyone who goes looking.
 - That no two of the 2,430 ovens behave alike, so there's always one right answer and a batch to show up a wrong one. The test covers every pair. That each lesson's suspects are all that its kit can build, once each, is covered in full too.
 - That making up an order always ends, and gives a shuffled tray with the right number of fussy loaves. That the solver ends, and that following the hints always fills the order.
+- That the notebook's move numbers agree with each loaf's brownness, and that it lists just the loaves that were raked out.
+- That a tab which has slept shows no stale hint, and that nothing done at one oven shows at another. That a damaged save is reported, and one that's edited by hand doesn't break the page. That each screen fits a window from 320 pixels wide.
 - That the page hands the rules the right oven and order, and all that it shows and saves. Every lesson is played to three stars. Animations were checked by eye. Sounds are played in a test, but nobody has listened to them.
 
 A few things are also checked as the game runs, and would stop that one action with a panic: that a random bake brings out its whole tray, that the baker finds a batch to show up a wrong model, and that a hint finds a way.
