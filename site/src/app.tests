@@ -64,7 +64,9 @@ type Screen = study | delivery | receipt | oven_list | help
 const tight_widths = [320, 360, 441, 561, 681, 821, 1101]
 
 // The oven's panel isn't here, since on a phone its picture is meant to reach into the margins.
-const boxes: List<Text> = ["html", ".top-bar", ".paper", ".workbench", "dialog", "button", "a"]
+const boxes: List<Text> = [
+  "html", ".top-bar", ".paper", ".wishes li", ".workbench", "dialog", "button", "a",
+]
 
 test "nothing spills out of its panel or its button, on any screen, from 320 wide" {
   set_time_limit(120s)

@@ -17,7 +17,7 @@ ol { margin: 0; padding: 0; list-style: none; }
   padding: 0.8rem 0.1rem 0.5rem;
   border: 2px dashed #38261a33;
   border-radius: 8px;
-  font-size: clamp(1.1rem, 4.6vw, 1.6rem);
+  font-size: clamp(1rem, 4.4vw, 1.6rem);
 }
 
 .wishes li[aria-current] { border: 2px solid #b9791a; background: #fff9ec; }
