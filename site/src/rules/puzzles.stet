@@ -119,7 +119,7 @@ pub fn name_of(number: OvenNumber) -> Text {
 pub fn puzzle(number: OvenNumber) -> Puzzle {
   if lessons.get(number - 1) is some(lesson) { return lesson }
 
-  // Links and saves rely on these draws, so use only calls that `stet doc random` says won't change.
+  // Links and saves rely on these draws, so keep to the calls that `random` promises not to change.
   var rng = random.new(number)
   blueprints = full_kit.blueprints()
   Puzzle {
