@@ -15,13 +15,6 @@ It's written in Stet, whose pages are experimental. It has been tried only in Ch
     stet test           # runs the tests, a few of them in Chromium
     stet release        # writes the site to site/dist
 
-## Questions for the owner
-
-- **Should a hint cost the third star for good?** A player can follow the hints to the end, start over, repeat the moves and earn "Deliver it in par, with no hints". Bricking an oven up does the same for the first star. The alternative is to remember help for ever, so that one hint puts a star out of reach.
-- **Should the notebook stay after the match?** It's still saved, but the page never shows it again.
-- **Should one damaged oven cost the others?** Saving each by itself would prevent that, but means moving everyone's saves.
-- **May a determined player look behind the wall?** The oven is worked out in the browser from its number. Hiding it would take a server.
-
 ## The rules
 
 SPEC.md leaves the details open, and these are the choices made here.
@@ -32,8 +25,20 @@ SPEC.md leaves the details open, and these are the choices made here.
 - **Brownness** counts the move that brings a loaf out, but not the one that puts it in.
 - A **batch** has 26 loaves. A new one starts from an empty oven, and the notebook lists the loaves that were raked out of the last.
 - A **delivery** starts from an empty oven too, and its dough goes in alphabetically.
-- An oven has three **stars**: for matching it with no wrong guess or revealed piece, for delivering, and for delivering in the fewest moves possible with no hint since last starting over. A star is kept until its oven is bricked up.
+- An oven has three **stars**: for matching it with no wrong guess or revealed piece, for delivering, and for delivering in the fewest moves possible with no hint since last starting over. A star is kept until its oven is bricked up. Starting over forgets a hint, and bricking up forgets help.
+- The **notebook** goes at the match. A new note scrolls it to the end. A change to the model that leaves it disagreeing scrolls it to the first line that's wrong, and doesn't move the page.
 - All the ovens share one **save**. If any of it can't be read, the page says so, and playing on starts every oven afresh. The old text is then kept in the browser's storage, as `bakery.unread`.
+- There's **no server**, and there won't be one. The oven is worked out in the browser from its number, so a determined player can look behind the wall.
+- An **address** whose `oven` isn't a number from 1 to 999,999,999 opens the oven that a plain address would. The page says that there's no such oven, until the player goes to another.
+
+**Suggestions**
+
+- The **suspects** are the ovens that the notebook counts. The model and any revealed piece don't narrow them.
+- A piece is **open** while the suspects differ on it. Middles are compared only among the suspects that have one. The notebook lists the open pieces, and never says what one is.
+- An **experiment** is some presses of the four controls, from the oven as it stands or after New batch. The suspects answer alike until the last.
+- The one that's **suggested** has the fewest steps, counting New batch. Among those, its commonest answer is given by the fewest suspects. After that the first step that differs decides: left, right, lever, pull, New batch. It costs no star.
+- The **forecast** counts the suspects that would give each answer to the last step, commonest first. Among equals, a move comes before an attempt that isn't one, and loaves go alphabetically.
+- A step is **ticked off** when it's taken in the tab that asked. Any other change to the notes takes the suggestion down for good, even the same step in another tab. So does going to another oven, or a reload.
 
 ## What's proved
 
