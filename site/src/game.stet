@@ -6,7 +6,7 @@ import ./picture/flights { Scene }
 import ./rules/blueprint { Bay, Capacity, Kind, Mechanism }
 import ./rules/delivery { Delivery }
 import ./rules/draft { Correction }
-import ./rules/notes { batch_size, count_fitting }
+import ./rules/notes { batch_size, suspects_among }
 import ./rules/oven { Move, Oven }
 import ./rules/progress { Progress }
 import ./rules/puzzles { OvenNumber, lessons }
@@ -74,9 +74,9 @@ pub live is_matched = @study.is_matched
 
 pub live batch_notes = @study.notes(@puzzle.blueprint)
 
-// The suspects are all the ovens that the kit can build.
-pub live suspects = @puzzle.kit.blueprints()
-pub live suspect_count = count_fitting(@suspects, @batch_notes)
+// The candidates are all the ovens that the kit can build, and the suspects are those that fit.
+pub live candidates = @puzzle.kit.blueprints()
+pub live suspects = suspects_among(@candidates, @batch_notes)
 
 pub live status = @progress.delivery.status(@order)
 

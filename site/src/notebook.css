@@ -34,4 +34,5 @@ li { margin: 0; border-bottom: 1px solid #5a7fa526; }
 footer { display: grid; gap: 0.35rem; padding: 0.6rem 0.75rem 0.75rem; }
 .suspects { margin: 0; font-size: 0.85rem; }
 .suspects strong { font: 700 1.15rem var(--font-heading); }
+.open-pieces { margin: 0; font-size: 0.85rem; line-height: 1.3; }
 progress { width: 100%; }

@@ -5,6 +5,7 @@ import ./game
 import ./oven_panel { MoveIcon }
 import ./picture/loaves { LoafBadge }
 import ./rules/notes { Note }
+import ./rules/pieces { open_pieces }
 import ./words
 
 pub view Notebook() {
@@ -98,7 +99,8 @@ view Line(note: Note, number: Int?, bookmark: Bookmark) {
 }
 
 view Suspects() {
-  live (left, total) = (game.suspect_count, game.suspects.size)
+  live (left, total) = (game.suspects.size, game.candidates.size)
+  live open = open_pieces(game.suspects).map(piece => words.piece_name(piece))
 
   // Each good experiment divides the count, so the bar follows its logarithm.
   live narrowed = 1.0 - F64(@left).ln() / F64(@total).ln()
@@ -118,5 +120,8 @@ view Suspects() {
       max="100"
       value={(@narrowed * 100.0).round()}
     ></progress>
+    if not @open.is_empty() {
+      <p class="open-pieces"><strong>"Still open: "</strong>"{@open.join(", ")}."</p>
+    }
   </footer>
 }

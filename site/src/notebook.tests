@@ -41,3 +41,38 @@ test "a new batch accounts for the loaves left inside, and keeps what was learne
   expect tab.texts(css(".jotting")).last() == "out, brown 1"
   expect tab.texts(css(".suspects strong")) == ["4"]
 }
+
+test "the notebook lists the pieces that are still open, until there's one suspect" {
+  tab = open_bakery()
+  for (letters, expected) in [
+    ("", "Still open: left kind, left size, right kind, right size."),
+    ("LLL", "Still open: left kind, right kind, right size."),
+    ("P RRR", "Still open: right kind."),
+  ] {
+    play(tab, letters)
+    expect tab.texts(css(".open-pieces")) == [expected]
+  }
+
+  play(tab, "VP")
+  expect tab.count(css(".open-pieces")) == 0
+}
+
+test "all seven pieces are open at first, and a revealed piece closes none" {
+  tab = open_bakery(address: "/?oven={each(8, 9, 10)}")
+  tab.click("Reveal a piece")
+  tab.click("Ask her")
+  expect tab.texts(css(".open-pieces")) == [
+    "Still open: lever, left kind, left size, right kind, right size, middle kind, middle size.",
+  ]
+}
+
+test "the middle's pieces are the last to be listed" {
+  (number, letters, left, open) = each(
+    (10, "LLRVPVPLRRVVPP", "54", "left size, right size, middle kind, middle size"),
+    (6, "LPLLLVPRRPRRVVP", "3", "middle size"),
+  )
+  tab = open_bakery(address: "/?oven={number}")
+  play(tab, letters)
+  expect tab.texts(css(".suspects strong")) == [left]
+  expect tab.texts(css(".open-pieces")) == ["Still open: {open}."]
+}

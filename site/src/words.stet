@@ -4,6 +4,7 @@ import ./rules/compartment { Mark }
 import ./rules/draft { Draft }
 import ./rules/notes { Note }
 import ./rules/oven { Move, Outcome, Oven }
+import ./rules/pieces { Piece }
 
 pub fn letter(mark: Mark) -> Text { "{Char(u8(Int('A') + mark))}" }
 
@@ -78,6 +79,8 @@ pub table explain_mechanism(mechanism: Mechanism) -> Str {
   :right_trapdoor => "The lever drops a loaf from the right to the middle. The exit empties the middle, then the left."
   :rocker         => "The lever drops a loaf to the middle from each side in turn, left first. The exit takes from the middle."
 }
+
+pub fn piece_name(piece: Piece) -> Text { piece.name.replace("_", " ") }
 
 pub fn part_name(part: Part) -> Text { "a {part.kind.name} that holds {part.capacity}" }
 

@@ -41,7 +41,7 @@ fn verdict() -> Text {
     return "Choose a part for each bay, and your model will run beside the oven."
   }
 
-  batch = comparison.faulty_batch else return agreement(game.suspect_count - 1)
+  batch = comparison.faulty_batch else return agreement(game.suspects.size - 1)
   mistake = comparison.disagreement_in(batch) else panic("a faulty batch has a disagreement")
   written = game.batch_notes[batch]
   moment = words.moment(written[..mistake.index])

@@ -70,11 +70,11 @@ pub fn fits(model: Blueprint, batches: [List<Note>]) -> Bool {
   batches.all(notes => first_disagreement(model, notes) is none)
 }
 
-// How many of the suspects could have left these notes.
-pub fn count_fitting(suspects: [Blueprint], batches: [List<Note>]) -> Int {
-  claim result == suspects.count(suspect => explains_all(suspect, batches))
+// The suspects are those of the candidates that could have left these notes.
+pub fn suspects_among(candidates: [Blueprint], batches: [List<Note>]) -> List<Blueprint> {
+  claim result == candidates.filter(candidate => explains_all(candidate, batches))
 
-  suspects.count(suspect => fits(suspect, batches))
+  candidates.filter(candidate => fits(candidate, batches))
 }
 
 // Counts from 1, and passes over the attempts that weren't moves, which have no number.

@@ -24,15 +24,15 @@ test "so can any other oven" (number: OvenNumber) { expect_playable(number) }
 
 // Each size is the kit's parts to the power of the bays, added up over its mechanisms. So ovens
 // that are all different, and all within the kit, are all that it can build.
-test "a lesson's suspects are all the ovens that its kit can build, once each" {
+test "a lesson's candidates are all the ovens that its kit can build, once each" {
   sizes = [16, 48, 108, 81, 243, 540, 1701, 2430, 2430, 2430]
   for index, lesson in lessons {
     kit = lesson.kit
-    suspects = kit.blueprints()
-    expect suspects.size == sizes[index] and Set.of(suspects).size == sizes[index]
-    for suspect in suspects {
-      parts = [suspect.left, suspect.right, suspect.middle else suspect.left]
-      expect kit.mechanisms.has(suspect.mechanism)
+    candidates = kit.blueprints()
+    expect candidates.size == sizes[index] and Set.of(candidates).size == sizes[index]
+    for candidate in candidates {
+      parts = [candidate.left, candidate.right, candidate.middle else candidate.left]
+      expect kit.mechanisms.has(candidate.mechanism)
       expect parts.all(part => kit.kinds.has(part.kind) and kit.capacities.has(part.capacity))
     }
   }

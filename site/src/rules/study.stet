@@ -2,7 +2,7 @@
 import ./blueprint { Blueprint }
 import ./draft { Correction, Draft }
 import ./inspection
-import ./notes { Note, count_fitting, explains_all, fits, observe }
+import ./notes { Note, explains_all, fits, observe, suspects_among }
 import ./oven { Move }
 
 // Only the moves are kept. What came of them is always worked out again from the oven's rules.
@@ -40,10 +40,10 @@ pub fn Study.notes(self, truth: Blueprint) -> List<List<Note>> {
 }
 
 // Whatever the player tries, the notes never rule out the oven that's really there.
-pub fn truth_is_counted(study: Study, truth: Blueprint, suspects: [Blueprint]) -> Bool {
+pub fn truth_is_counted(study: Study, truth: Blueprint, candidates: [Blueprint]) -> Bool {
   claim result
 
-  not suspects.has(truth) or count_fitting(suspects, study.notes(truth)) >= 1
+  not candidates.has(truth) or suspects_among(candidates, study.notes(truth)).has(truth)
 }
 
 // Rakes out the oven, so that the next move finds it as it was at first.
