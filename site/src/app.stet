@@ -8,6 +8,7 @@ import ./keys
 import ./notebook { Notebook }
 import ./oven_list { OvenList }
 import ./oven_panel { OvenPanel }
+import ./slip { Slip }
 import ./sound
 import ./ticket { Ticket }
 import ./workbench { Workbench }
@@ -63,7 +64,10 @@ view Bakery() {
       <p>{game.puzzle.story}</p>
     </hgroup>
     <div class={if game.is_matched { "delivery" } else { "study" }}>
-      <OvenPanel/>
+      <div>
+        <OvenPanel/>
+        if not game.is_matched { <Slip/> }
+      </div>
       if game.is_matched {
         <div>
           <Ticket/>

@@ -6,11 +6,13 @@ import ./picture/flights { Scene }
 import ./rules/blueprint { Bay, Capacity, Kind, Mechanism }
 import ./rules/delivery { Delivery }
 import ./rules/draft { Correction }
+import ./rules/experiment { best_experiment }
 import ./rules/notes { batch_size, suspects_among }
 import ./rules/oven { Move, Oven }
 import ./rules/progress { Progress }
 import ./rules/puzzles { OvenNumber, lessons }
 import ./rules/study { Verdict }
+import ./rules/suggestion { Suggestion }
 import ./sound
 
 data Saved { ovens: Map<OvenNumber, Progress> = Map() }
@@ -77,6 +79,26 @@ pub live batch_notes = @study.notes(@puzzle.blueprint)
 // The candidates are all the ovens that the kit can build, and the suspects are those that fit.
 pub live candidates = @puzzle.kit.blueprints()
 pub live suspects = suspects_among(@candidates, @batch_notes)
+
+// The latest suggestion, and the oven that it was asked for.
+var asked: (OvenNumber, Suggestion)? = none
+
+pub live suggestion: Suggestion? = match @asked {
+  some((asked_at, given)) if asked_at == @number and given.stands_in(@study) => given
+  else => none
+}
+
+// Once it's down it stays down, even if the player or the notes come back to where they were.
+task forget_suggestion {
+  run while @asked is not none and @suggestion is none
+
+  @asked = none
+}
+
+pub fn suggest() {
+  found = best_experiment(@suspects, @study.current.moves) else return
+  @asked = (@number, Suggestion(found, @study))
+}
 
 pub live status = @progress.delivery.status(@order)
 

@@ -12,7 +12,7 @@ with test_tabs
 const attribute_names: List<Text> = """
   class style id role title alt href hidden disabled tabindex value max viewBox transform opacity
   fill stroke stop-color d points x y width height cx cy r rx ry x1 y1 x2 y2
-  aria-label aria-description aria-pressed aria-current aria-disabled aria-hidden
+  aria-label aria-description aria-pressed aria-current aria-disabled aria-hidden aria-labelledby
   """.words()
   .map(name => copy name)
 
@@ -66,6 +66,8 @@ fn study(tab: BrowserTab, number: OvenNumber, model: Blueprint, letters: Str) {
   tab.visit("/?oven={number}")
   assemble(tab, model)
   play(tab, letters)
+  tab.click("Suggest an experiment")
+  expect tab.count(css(".open-pieces, .plan, .forecast")) == 3
 }
 
 fn wording(tab: BrowserTab, number: OvenNumber) -> Text {

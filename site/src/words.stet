@@ -2,6 +2,7 @@
 import ./rules/blueprint { Bay, Kind, Mechanism, Part }
 import ./rules/compartment { Mark }
 import ./rules/draft { Draft }
+import ./rules/experiment { Step }
 import ./rules/notes { Note }
 import ./rules/oven { Move, Outcome, Oven }
 import ./rules/pieces { Piece }
@@ -13,6 +14,10 @@ pub table move_name(move: Move) -> Str {
   :load_right => "Load right"
   :lever      => "Work lever"
   :pull       => "Pull a loaf"
+}
+
+pub fn step_name(step: Step) -> Text {
+  if step is :press(move) { move_name(move) } else { "New batch" }
 }
 
 fn side(move: Move) -> Str {
@@ -41,6 +46,19 @@ pub fn jotting(move: Move, outcome: Outcome) -> Text {
     :jammed => "lever jammed"
     :nothing_came => "nothing came out"
     :no_dough => "no dough left"
+  }
+}
+
+// What a forecast says that a step could do.
+pub fn answer(outcome: Outcome) -> Text {
+  match outcome {
+    :loaded(mark) => "{letter(mark)} goes in"
+    :swung => "the lever swings"
+    :pulled(mark, brownness) => "{letter(mark)} comes out, brownness {brownness}"
+    :refused(mark) => "{letter(mark)} is refused"
+    :jammed => "the lever jams"
+    :nothing_came => "nothing comes out"
+    :no_dough => "there's no dough left"
   }
 }
 
