@@ -6,7 +6,7 @@ import ./picture/flights { Scene }
 import ./rules/blueprint { Bay, Capacity, Kind, Mechanism }
 import ./rules/delivery { Delivery }
 import ./rules/draft { Correction }
-import ./rules/experiment { best_experiment }
+import ./rules/experiment { Step, best_experiment }
 import ./rules/notes { batch_size, suspects_among }
 import ./rules/oven { Move, Oven }
 import ./rules/progress { Progress }
@@ -119,15 +119,32 @@ fn change<R: Owned>(make_change: pure fn(edit Progress) -> R) -> R {
   @store.change(it => it.change(playing, make_change))
 }
 
+// A click, a key and "Run it" all come through here, so they leave the same notes.
+fn take_step(step: Step) {
+  (wanted, followed) = (@order, @suggestion?.after(step))
+  match step {
+    :press(move) => change(it => it.play(wanted, move))
+    :new_batch => change(it => it.study.start_batch())
+  }
+
+  @asked = followed.map(ticked => (@number, ticked))
+}
+
 pub fn play(move: Move) {
   if @status != :under_way { return }
-  wanted = @order
-  change(it => it.play(wanted, move))
+  take_step(:press(move))
   if @scene.latest is some(step) { sound.accompany(step.outcome) }
   if @status == :delivered { sound.shop_bell() }
 }
 
-pub fn start_batch() { change(it => it.study.start_batch()) }
+pub fn start_batch() { take_step(:new_batch) }
+
+pub fn run_suggestion() {
+  // The steps mustn't be run on notes that another tab has changed, even if this one hasn't heard.
+  @store.read_again()
+  while @suggestion?.next() is some(step) { take_step(step) }
+  if @suggestion is not none and @scene.latest is some(last) { sound.accompany(last.outcome) }
+}
 
 pub fn choose_mechanism(mechanism: Mechanism) { change(it => it.study.draft.mechanism = mechanism) }
 

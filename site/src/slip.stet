@@ -14,11 +14,17 @@ pub view Slip() {
     Window.scroll_into_view("suggestion")
   }
 
-  <section class="suggestion" id="suggestion" aria-label="Suggestion">
+  // "Run it" goes once it's pressed, and the tabindex keeps a screen reader's place when it does.
+  <section class="suggestion" id="suggestion" aria-label="Suggestion" tabindex="-1">
     <div class="buttons">
       <button disabled={game.suspects.size == 1} on.click={ask()}>
         <Icon name={icons.flask_conical}/>"Suggest an experiment"
       </button>
+      if game.suggestion?.next() is not none {
+        <button class="primary" on.click={game.run_suggestion()}>
+          <Icon name={icons.play}/>"Run it"
+        </button>
+      }
     </div>
     <p class="sr-only" role="status">
       if game.suggestion is some(shown) { {announcement(shown)} }
@@ -26,34 +32,51 @@ pub view Slip() {
     if game.suggestion is some(shown) {
       <div class="slip paper light">
         <ol class="plan" aria-label="Steps">
-          for place, step in shown.experiment.steps() key place { <PlannedStep step={step}/> }
+          for place, step in shown.experiment.steps() key place {
+            <PlannedStep step={step} is_taken={place < shown.taken} is_next={place == shown.taken}/>
+          }
         </ol>
         <h3 id="forecast">"What the last step could do"</h3>
         <ul class="forecast" aria-labelledby="forecast">
-          for place, answer in shown.experiment.forecast key place { <Forecast answer={answer}/> }
+          for place, answer in shown.experiment.forecast key place {
+            <Forecast answer={answer} is_real={answer == real_answer(shown)}/>
+          }
         </ul>
       </div>
     }
   </section>
 }
 
-fn announcement(shown: Suggestion) -> Text {
-  names = shown.experiment.steps().map(step => words.step_name(step).lower_ascii())
-  "Try this: {names.join(", ")}."
+// What the oven did at the last step, once that's been taken.
+fn real_answer(shown: Suggestion) -> Answer? {
+  if shown.next() is not none { return none }
+  shown.experiment.forecast.first_where(answer => answer.outcome == game.scene.latest?.outcome)
 }
 
-view PlannedStep(step: Step) {
-  <li>
+fn announcement(shown: Suggestion) -> Text {
+  if real_answer(shown) is some(real) {
+    return "Done: {words.answer(real.outcome)}. That leaves {real.count.with_noun("oven", "ovens")}."
+  }
+
+  names = shown.experiment.steps()[shown.taken..].map(step => words.step_name(step).lower_ascii())
+  "{if shown.taken == 0 { "Try this" } else { "Still to do" }}: {names.join(", ")}."
+}
+
+view PlannedStep(step: Step, is_taken: Bool, is_next: Bool) {
+  <li class.is-taken={is_taken} aria-current={if is_next { "step" }}>
     match step {
       :press(move) => <MoveIcon move={move}/>
       :new_batch => <Icon name={icons.rotate_ccw}/>
     }
     {words.step_name(step)}
+    if is_taken {
+      <span class="tick" role="img" aria-label="Done"><Icon name={icons.check}/></span>
+    }
   </li>
 }
 
-view Forecast(answer: Answer) {
-  <li>
+view Forecast(answer: Answer, is_real: Bool) {
+  <li class.is-real={is_real}>
     <span class="picture" aria-hidden="true">
       match answer.outcome {
         :loaded(mark) | :refused(mark) => <LoafBadge mark={mark} brownness={0}/>
@@ -62,6 +85,9 @@ view Forecast(answer: Answer) {
       }
     </span>
     <span class="answer">{words.answer(answer.outcome)}</span>
+    if is_real {
+      <span class="tick" role="img" aria-label="This happened"><Icon name={icons.check}/></span>
+    }
     <span class="share">
       <strong>{answer.count.with_commas()}</strong>
       if answer.count == 1 { " oven" } else { " ovens" }

@@ -1,4 +1,4 @@
-import test_tabs { BrowserTab, css }
+import test_tabs { BrowserTab, css, role }
 import ./helpers { fit, match_first_oven, open_bakery, play }
 
 with test_tabs
@@ -108,4 +108,145 @@ test "another tab's note takes a suggestion down for good, but its model doesn't
   other.click("Brick this one up again")
   other.click("Brick it up")
   expect tab.count(css(".line")) == 0 and plan(tab) == ""
+}
+
+fn ticks(tab: BrowserTab) -> Int { tab.count(css(".plan [aria-label=Done]")) }
+
+fn marked(tab: BrowserTab) -> List<Text> {
+  tab.texts(css(".forecast li:has([aria-label='This happened']) .answer"))
+}
+
+fn fitting(tab: BrowserTab) -> Text { tab.texts(css(".suspects strong")).join("") }
+
+test "asking and running settles the first oven, and costs no star" {
+  tab = open_bakery()
+  for (steps, real, left) in [
+    ("LLL", "C goes in", "8"),
+    ("P", "C comes out, brownness 1", "4"),
+    ("RRR", "F is refused", "2"),
+    ("VP", "D comes out, brownness 3", "Only one"),
+  ] {
+    tab.click(ask)
+    expect plan(tab) == steps and marked(tab).is_empty()
+    tab.click("Run it")
+    expect plan(tab) == steps and ticks(tab) == steps.size and not tab.is_visible("Run it")
+    expect marked(tab) == [real] and fitting(tab) == left
+  }
+
+  expect tab.count(css(".line")) == 9 and tab.is_disabled(ask)
+  match_first_oven(tab)
+  expect tab.count(css(".wall.is-open")) == 1 and tab.count(css(".star-list .is-earned")) == 1
+}
+
+test "the same forecast comes true in different ways at different ovens" {
+  (number, real, left) = each(
+    (8, "nothing comes out", "1,539"),
+    (9, "A comes out, brownness 1", "891"),
+    (10, "nothing comes out", "1,539"),
+  )
+  tab = asked_after("", number: number)
+  expect plan(tab) == "LP"
+  expect forecast(tab) == ["nothing comes out: 1,539 ovens", "A comes out, brownness 1: 891 ovens"]
+  tab.click("Run it")
+  expect marked(tab) == [real] and fitting(tab) == left
+  expect tab.texts(css(".suggestion [role=status]")) == ["Done: {real}. That leaves {left} ovens."]
+  expect tab.is_focused(css(".suggestion"))
+}
+
+test "a step is ticked off by a click or a key, and Run it takes only the rest" {
+  tab = asked_after("LLRVPVPLRRVVPP", number: 10)
+  expect plan(tab) == "LL" and forecast(tab) == ["H goes in: 36 ovens", "H is refused: 18 ovens"]
+  expect ticks(tab) == 0 and tab.attribute(css(".plan li:first-child"), "aria-current") == "step"
+  if each(false, true) { tab.press("left") } else { play(tab, "L") }
+  expect ticks(tab) == 1 and tab.attribute(css(".plan li:last-child"), "aria-current") == "step"
+  expect tab.texts(css(".suggestion [role=status]")) == ["Still to do: load left."]
+  expect marked(tab).is_empty()
+  tab.click("Run it")
+  expect tab.count(css(".line")) == 16 and fitting(tab) == "36" and marked(tab) == ["H goes in"]
+  expect tab.count(css(".plan [aria-current]")) == 0
+}
+
+test "any other step takes a suggestion down, and so does one more after the last" {
+  tab = asked_after("LLRVPVPLRRVVPP", number: 10)
+  play(tab, each("L", "LL"))
+  expect plan(tab) == "LL"
+  tab.click(each("Work lever", "New batch"))
+  expect plan(tab) == "" and forecast(tab).is_empty() and not tab.is_visible("Run it")
+}
+
+test "a suggestion can begin with a new batch, which keeps the old one's notes" {
+  tab = asked_after("LP".repeat(26))
+  expect plan(tab) == "NLLL" and fitting(tab) == "16"
+  if each(false, true) {
+    tab.click("New batch")
+    expect ticks(tab) == 1
+  }
+
+  tab.click("Run it")
+  expect tab.count(css(".pages ol:first-of-type .line")) == 52
+  expect tab.count(css(".pages ol:last-of-type .line")) == 3 and fitting(tab) == "8"
+}
+
+test "the lever's answers are forecast too" {
+  tab = asked_after("LPLLLVPRRPRRVVP", number: 6)
+  expect plan(tab) == "LLVV"
+  expect forecast(tab) == ["the lever swings: 2 ovens", "the lever jams: 1 oven"]
+  tab.click("Run it")
+  expect fitting(tab) == "2" and marked(tab) == ["the lever swings"]
+}
+
+test "bricking up takes down a suggestion that was begun on empty notes" {
+  tab = asked_after("")
+  play(tab, "L")
+  tab.click("Ovens")
+  tab.click("Brick this one up again")
+  tab.click("Brick it up")
+  expect plan(tab) == ""
+  play(tab, "L")
+  expect plan(tab) == ""
+}
+
+test "Run it writes nothing if another tab has moved on unheard" {
+  tab = asked_after("")
+  other = open_bakery(browser: "other")
+  if each(false, true) { match_first_oven(other) } else { play(other, "R") }
+  saved = other.stored(:local, "bakery")
+  tab.store(:local, "bakery", saved, is_heard: false)
+  tab.click("Run it")
+  expect tab.stored(:local, "bakery") == saved and plan(tab) == ""
+}
+
+test "Run it saves just what pressing the steps would, until any lesson is settled" {
+  set_time_limit(120s)
+  address = "/?oven={each(1..=10)}"
+  (running, pressing) = (open_bakery(address: address), open_bakery(address: address, browser: "b"))
+  while running.is_enabled(ask) {
+    for tab in [running, pressing] { tab.click(ask) }
+    running.click("Run it")
+    for name in pressing.texts(css(".plan li")) { pressing.click(role(:button, name)) }
+    expect running.stored(:local, "bakery") == pressing.stored(:local, "bakery")
+    for tab in [running, pressing] {
+      expect tab.texts(css(".is-real .share strong")) == [fitting(tab).replace("Only one", "1")]
+    }
+  }
+
+  expect fitting(running) == "Only one"
+}
+
+// Two suspects are left, and the dough has run out. No suggestion has more steps than this one.
+test "the longest suggestion fits from 320 wide, and takes no room from the notes" {
+  set_time_limit(120s)
+  tab = open_bakery(address: "/?oven=6")
+  play(tab, "LPLLLVPRRPRRVVP LLVV PPPPPP" + "RP".repeat(15))
+  tab.resize(each(320, 681, 1101), 568)
+  room = tab.bounding_box(css(".pages")).height
+  tab.click(ask)
+  expect plan(tab).size == 9
+  (controls, slip) = (tab.bounding_box(css(".moves")), tab.bounding_box(css(".slip")))
+  expect controls.y >= 0.0 and slip.y + slip.height <= 568.0
+  tab.click("Run it")
+  expect tab.bounding_box(css(".pages")).height >= room
+  for box in ["html", ".suggestion", ".slip", ".slip li"] {
+    expect not tab.overflows_horizontally(css(box))
+  }
 }
