@@ -5,6 +5,7 @@ h3 { margin: 0; font-size: 1.15rem; }
 
 /* The pages take the height that's left, and never make the row of panels taller. */
 .pages {
+  position: relative;
   flex: 1 1 0;
   min-height: 13rem;
   overflow-y: auto;

@@ -1,4 +1,5 @@
 // The notebook, which records every attempt, and counts the ovens that could have behaved so.
+import browser
 import icons { Icon }
 import ./comparison { Bookmark }
 import ./game
@@ -11,8 +12,21 @@ import ./words
 pub view Notebook() {
   live note_count = game.batch_notes.sum(batch => batch.size)
 
+  // Scrolling the line into view would move the page too, and take a phone away from the model.
+  task turn_to_disagreement {
+    restart on comparison.model
+
+    if comparison.faulty_batch is none { return }
+    await next_draw()
+    line = document.query_selector("button.line:has(.disagrees)") else return
+    pages = document.element("div#pages")
+    Window.scroll("pages", 0, line.offset_top - (pages.offset_height - line.offset_height) / 2)
+  }
+
+  // This comes second, so that it wins if the notes change with the model. A new suggestion can
+  // change the notebook's height, which would hide the last line.
   task turn_to_latest {
-    restart on @note_count, game.batch_notes.size
+    restart on @note_count, game.batch_notes.size, game.suggestion?.experiment
 
     await next_draw()
     Window.scroll("pages", 0, 1_000_000)

@@ -1,5 +1,5 @@
-import test_tabs { css }
-import ./helpers { open_bakery, play }
+import test_tabs { BrowserTab, css }
+import ./helpers { fit, open_bakery, play }
 
 with test_tabs
 
@@ -75,4 +75,61 @@ test "the middle's pieces are the last to be listed" {
   play(tab, letters)
   expect tab.texts(css(".suspects strong")) == [left]
   expect tab.texts(css(".open-pieces")) == ["Still open: {open}."]
+}
+
+fn is_in_view(tab: BrowserTab, line: Str) -> Bool {
+  (pages, box) = (tab.bounding_box(css(".pages")), tab.bounding_box(css(line)))
+  pages.y <= box.y and box.y + box.height <= pages.y + pages.height
+}
+
+const last_line = "ol:last-of-type > li:last-child > .line"
+
+test "a model that disagrees scrolls the notebook to that line, and a new note to the end" {
+  set_time_limit(120s)
+  tab = open_bakery()
+  tab.resize(each(320, 1280), 568)
+  play(tab, "LLPP" + "LP".repeat(14))
+  fit(tab, "Left", "chute", 3)
+  tab.click("Right holds 2")
+  expect is_in_view(tab, last_line)
+  model = tab.bounding_box(css(".workbench"))
+  tab.click("Right chute")
+  expect is_in_view(tab, "li:nth-child(3) > .line:has(.disagrees)")
+  expect not is_in_view(tab, last_line) and tab.bounding_box(css(".workbench")).y == model.y
+  play(tab, "V")
+  expect is_in_view(tab, last_line)
+
+  // Another wrong model goes back to the line, but a right one leaves the notebook alone.
+  tab.click("Left rack")
+  expect is_in_view(tab, last_line)
+  tab.click("Left chute")
+  expect is_in_view(tab, ".line:has(.disagrees)")
+  tab.reload()
+  expect is_in_view(tab, last_line)
+}
+
+test "the notebook scrolls to the line that the verdict names, wherever that is" {
+  set_time_limit(120s)
+  tab = open_bakery()
+  tab.resize(320, 568)
+  for letters in ["V".repeat(10) + "RRR", "V".repeat(10) + "LLP" + "V".repeat(10)] {
+    play(tab, letters)
+    tab.click("New batch")
+  }
+
+  fit(tab, "Left", "chute", 3)
+  fit(tab, "Right", "chute", 2)
+  expect is_in_view(tab, "ol:nth-of-type(2) .line:has(.disagrees)")
+  tab.click("Right holds 3")
+  expect is_in_view(tab, "ol:nth-of-type(1) .line:has(.disagrees)")
+}
+
+test "the last line stays in view as suggestions come and go" {
+  set_time_limit(120s)
+  tab = open_bakery(address: "/?oven=10")
+  play(tab, "V".repeat(24) + "LR")
+  for name in ["Suggest an experiment", "Run it", "Suggest an experiment", "New batch"] {
+    tab.click(name)
+    expect is_in_view(tab, "ol:first-of-type > li:last-child > .line")
+  }
 }
