@@ -25,7 +25,7 @@ h2, h3 { font-family: var(--font-heading); }
 .top-bar button { color: var(--cream); }
 .top-bar button:not(:hover) { background: none; }
 
-.unreadable { margin: 0 0 0.75rem; }
+.unreadable, .no-such-oven { margin: 0 0 0.75rem; }
 
 .story {
   display: flex;

@@ -59,6 +59,11 @@ view Bakery() {
         "Your saved notes and stars can't be read. If you play on, every oven starts afresh."
       </p>
     }
+    if game.is_stand_in {
+      <p class="no-such-oven alert warning" role="alert">
+        "There's no such oven, so here's {game.puzzle.name} instead."
+      </p>
+    }
     <hgroup class="story">
       <h2 id="oven-name" tabindex="-1">{game.puzzle.name}</h2>
       <p>{game.puzzle.story}</p>

@@ -55,11 +55,22 @@ pub live known_numbers: List<OvenNumber> = List.filled_by(
 pub live number: OvenNumber = @number_in_address
   else (@known_numbers.first_where(known => not progress_of(known).has_delivered) else 1)
 
+// The oven that was opened in place of one that doesn't exist, until the player leaves it.
+var stand_in: OvenNumber? = none
+pub live is_stand_in = @stand_in == @number
+
+task forget_stand_in {
+  run while @stand_in is not none and not @is_stand_in
+
+  @stand_in = none
+}
+
 // With the oven's number in the address, a delivery doesn't move the page on, and a link can be
 // shared.
 task name_oven_in_address {
   run while @number_in_address is none
 
+  if router.query("oven") is not none { @stand_in = @number }
   router.replace("?oven={@number}")
 }
 

@@ -32,9 +32,31 @@ test "each oven keeps its own notes and model" {
   expect tab.count(css(".line")) == 2 and tab.count(css(".model .unknown")) == 1
 }
 
-test "an address that names no oven opens the first" {
-  tab = open_bakery(address: "/?oven=" + each("0", "-3", "rye", "99999999999999999999"))
-  expect tab.texts(css(".story h2")) == ["The Apprentice"]
+test "an address that names no oven says so, and opens the first" {
+  asked = each("0", "-3", "rye", "abc", "", "1000000000", "99999999999999999999")
+  tab = open_bakery(address: "/?oven={asked}")
+  expect tab.texts(css(".story h2")) == ["The Apprentice"] and tab.address() == "/?oven=1"
+  expect tab.texts(css(".no-such-oven"))
+    == ["There's no such oven, so here's The Apprentice instead."]
+}
+
+test "a plain address, or a real oven's, says nothing" {
+  tab = open_bakery(address: each("/", "/?from=a-friend", "/?oven=1", "/?oven=999999999"))
+  expect tab.count(css(".no-such-oven")) == 0
+}
+
+test "an oven that doesn't exist gives way to the first undelivered, until the player moves on" {
+  tab = open_bakery()
+  match_first_oven(tab)
+  play(tab, first_recipe)
+  tab.visit("/?oven=abc")
+  expect tab.texts(css(".no-such-oven"))
+    == ["There's no such oven, so here's The Long Arm instead."]
+  tab.click("Ovens")
+  tab.click(css(".oven-list a", showing: "The Seesaw"))
+  expect tab.count(css(".no-such-oven")) == 0
+  tab.back()
+  expect tab.texts(css(".story h2")) == ["The Long Arm"] and tab.count(css(".no-such-oven")) == 0
 }
 
 test "a stranger's oven is the same for a friend, and is listed once it's been tried" {
