@@ -1,4 +1,6 @@
 .crust { stroke: #4a2408; stroke-opacity: 0.55; stroke-width: 1.2; }
+/* A dark crust shows against paper by itself, but needs a pale rim against the page and the oven. */
+.dark-crust .crust { stroke: #fff6df; stroke-opacity: 0.9; stroke-width: 1.6; }
 .underside { fill: #4a2408; opacity: 0.2; }
 .scores { fill: none; stroke: #fff6df; stroke-opacity: 0.6; stroke-width: 2; stroke-linecap: round; }
 
