@@ -47,6 +47,21 @@ pub view Help(on.close) {
         "When your model matches, the wall comes down and a customer asks for a tray in a particular order."
       </li>
     </ol>
+    <h3>"If you're stuck"</h3>
+    <ul>
+      <li>
+        "The notebook counts the ovens that fit your notes, and lists the pieces that are still open, because those ovens differ on them."
+      </li>
+      <li>
+        <strong>"Suggest an experiment "</strong>
+        "shows the fewest steps that will rule some of them out, and how many would give each answer to the last step. It uses only your notes, so it costs no star."
+      </li>
+      <li>
+        "Take the steps yourself, or press "
+        <strong>"Run it"</strong>
+        ". The real answer is then marked, and what it means is for you to work out. Any other change to your notes takes the suggestion down."
+      </li>
+    </ul>
     <h3>"What you can rely on"</h3>
     <ul>
       <li>"No loaf is ever lost or doubled, and every order can be filled."</li>

@@ -250,3 +250,11 @@ test "the longest suggestion fits from 320 wide, and takes no room from the note
     expect not tab.overflows_horizontally(css(box))
   }
 }
+
+test "How to play explains suggestions" {
+  tab = open_bakery()
+  tab.click("How to play")
+  for phrase in [ask, "still open", "Run it", "costs no star"] {
+    expect tab.has_text(css(".help"), phrase)
+  }
+}
