@@ -1,0 +1,262 @@
+// Why the search never misses a shorter experiment, though it passes over attempts that aren't
+// moves.
+part of experiment
+
+spec fn states(ovens: [Oven]) -> [State] { ovens.map(oven => oven.state()) }
+
+spec fn each_after(starts: [State], move: Move) -> [State] {
+  starts.map(start => start.after(move))
+}
+
+spec fn are_answers(outcomes: [Outcome], starts: [State], move: Move) -> Bool {
+  outcomes.size == starts.size and every index in 0..starts.size {
+    outcomes[index].is_move() == starts[index].allows(move) and every outcome: Outcome {
+      starts[index].shows(move, outcome) == (outcome == outcomes[index])
+    }
+  }
+}
+
+spec fn is_sound(found: Experiment, starts: [State], limit: Int) -> Bool {
+  not found.starts_batch
+    and 1 <= found.moves.size <= limit
+    and foretells(found.forecast, starts, found.moves)
+}
+
+// The most moves that an experiment could have, and be shorter than the best so far.
+spec fn longest_rival(best: Experiment?, limit: Int) -> Int {
+  if best is some(found) { found.moves.size - 1 } else { limit }
+}
+
+// There's no need to look further at what begins with this move and has up to `longest` in all.
+spec fn is_exhausted(starts: [State], move: Move, longest: Int) -> Bool {
+  longest <= 0
+    or (end_alike(starts, [move])
+      and (each_after(starts, move) == starts or takes_at_least(each_after(starts, move), longest)))
+}
+
+proof fn in_two_parts(start: State, first: [Move], second: [Move]) {
+  claim start.after_all(first + second) == start.after_all(first).after_all(second)
+}
+
+proof fn ends_the_same(start: State, move: Move, rest: [Move]) {
+  require rest.size > 0
+  claim every outcome: Outcome {
+    ends_in(start, [move] + rest, outcome) == ends_in(start.after(move), rest, outcome)
+  }
+
+  in_two_parts(start, [move], rest[..rest.size - 1])
+}
+
+proof fn all_end_the_same(starts: [State], move: Move, rest: [Move]) {
+  require rest.size > 0
+  claim end_alike(starts, [move] + rest) == end_alike(each_after(starts, move), rest)
+  claim every forecast: List<Answer> {
+    if foretells(forecast, each_after(starts, move), rest) {
+      foretells(forecast, starts, [move] + rest)
+    }
+  }
+
+  prove every start in starts {
+    every outcome: Outcome {
+      ends_in(start, [move] + rest, outcome) == ends_in(start.after(move), rest, outcome)
+    }
+  } by {
+    ends_the_same(start, move, rest)
+  }
+}
+
+proof fn nothing_shorter(starts: [State], longest: Int) {
+  require every move: Move { is_exhausted(starts, move, longest) }
+  claim takes_at_least(starts, longest + 1)
+
+  prove every moves: List<Move> {
+    if moves.size <= longest { end_alike(starts, moves) }
+  } by {
+    falls_short(starts, moves, longest)
+  }
+}
+
+// By induction on the moves, since a first one that disturbs nothing can be left off.
+proof fn falls_short(starts: [State], moves: [Move], longest: Int) {
+  require moves.size <= longest
+  require every move: Move { is_exhausted(starts, move, longest) }
+  claim end_alike(starts, moves)
+
+  if moves.size > 0 { prove is_exhausted(starts, moves[0], longest) }
+  if moves.size > 1 {
+    falls_short(starts, moves[1..], longest)
+    all_end_the_same(starts, moves[0], moves[1..])
+  }
+}
+
+proof fn tally_foretells(forecast: [Answer], outcomes: [Outcome], starts: [State], move: Move) {
+  require are_answers(outcomes, starts, move)
+  require any outcome in outcomes { outcome != outcomes[0] }
+  require every outcome in outcomes {
+    any answer in forecast { answer.outcome == outcome }
+  }
+
+  require every answer in forecast {
+    outcomes.has(answer.outcome)
+      and answer.count == outcomes.count(other => other == answer.outcome)
+  }
+
+  claim foretells(forecast, starts, [move])
+
+  prove every answer in forecast {
+    outcomes.count(other => other == answer.outcome)
+      == starts.count(start => ends_in(start, [move], answer.outcome))
+  } by {
+    counts_agree(outcomes, starts, move, answer.outcome)
+  }
+}
+
+proof fn counts_agree(outcomes: [Outcome], starts: [State], move: Move, outcome: Outcome) {
+  require are_answers(outcomes, starts, move)
+  claim outcomes.count(other => other == outcome)
+    == starts.count(start => ends_in(start, [move], outcome))
+
+  if starts.size > 0 {
+    counts_agree(outcomes[..starts.size - 1], starts[..starts.size - 1], move, outcome)
+  }
+}
+
+// The suspects answer alike until the last move, so only its note can rule one out.
+proof fn last_note_decides(
+  suspects: [Blueprint],
+  truth: Blueprint,
+  kept: [Note],
+  moves: [Move],
+  after: [Note],
+) {
+  spec made = kept.map(note => note.move)
+  spec starts = standing_after(suspects, made)
+
+  require suspects.has(truth), moves.size > 0, takes_at_least(starts, moves.size)
+  require every suspect in suspects { explains(suspect, kept) }
+  require after.map(note => note.move) == made + moves, explains(truth, after)
+
+  claim every suspect in suspects {
+    explains(suspect, after)
+      == ends_in(state_after(suspect, kept), moves, after[after.size - 1].outcome)
+  }
+
+  prove every suspect in suspects {
+    explains(suspect, after)
+      == ends_in(state_after(suspect, kept), moves, after[after.size - 1].outcome)
+  } by {
+    prove every index in 0..after.size - 1 {
+      state_after(suspect, after[..index]).shows(after[index].move, after[index].outcome)
+    } by {
+      if index < kept.size {
+        old_note_stays(truth, kept, moves, after, index)
+      } else {
+        new_note_is_an_end(truth, kept, moves, after, index)
+        new_note_is_an_end(suspect, kept, moves, after, index)
+        prove end_alike(starts, moves[..index - kept.size + 1])
+      }
+    }
+
+    new_note_is_an_end(suspect, kept, moves, after, after.size - 1)
+  }
+}
+
+proof fn old_note_stays(truth: Blueprint, kept: [Note], moves: [Move], after: [Note], index: Int) {
+  require after.map(note => note.move) == kept.map(note => note.move) + moves
+  require explains(truth, kept), explains(truth, after), 0 <= index < kept.size
+  claim after[..index].map(note => note.move) == kept[..index].map(note => note.move)
+  claim after[index] == kept[index]
+}
+
+proof fn new_note_is_an_end(
+  suspect: Blueprint,
+  kept: [Note],
+  moves: [Move],
+  after: [Note],
+  index: Int,
+) {
+  require after.map(note => note.move) == kept.map(note => note.move) + moves
+  require kept.size <= index < after.size
+  claim state_after(suspect, after[..index]).shows(after[index].move, after[index].outcome)
+    == ends_in(state_after(suspect, kept), moves[..index - kept.size + 1], after[index].outcome)
+
+  in_two_parts(
+    State { blueprint: suspect, batch_size },
+    kept.map(note => note.move),
+    moves[..index - kept.size],
+  )
+}
+
+proof fn fitting_are_counted(
+  suspects: [Blueprint],
+  kept: [Note],
+  moves: [Move],
+  after: [Note],
+  outcome: Outcome,
+) {
+  require every suspect in suspects {
+    explains(suspect, after) == ends_in(state_after(suspect, kept), moves, outcome)
+  }
+
+  claim suspects.count(suspect => explains(suspect, after))
+    == standing_after(suspects, kept.map(note => note.move))
+      .count(start => ends_in(start, moves, outcome))
+
+  if suspects.size > 0 {
+    fitting_are_counted(suspects[..suspects.size - 1], kept, moves, after, outcome)
+  }
+}
+
+proof fn notes_only_grow(truth: Blueprint, kept: [Note], moves: [Move], after: [Note]) {
+  require after.map(note => note.move) == kept.map(note => note.move) + moves
+  require explains(truth, kept), explains(truth, after)
+  claim every other: Blueprint {
+    if explains(other, after) { explains(other, kept) }
+  }
+
+  prove every index in 0..kept.size { after[index] == kept[index] } by {
+    old_note_stays(truth, kept, moves, after, index)
+  }
+
+  prove after[..kept.size] == kept
+}
+
+proof fn only_suspects_are_left(
+  candidates: [Blueprint],
+  before: [List<Note>],
+  added: [Note],
+  batches: [List<Note>],
+) {
+  require every other: Blueprint {
+    explains_all(other, batches) == (explains_all(other, before) and explains(other, added))
+  }
+
+  claim candidates.filter(other => explains_all(other, batches)).size
+    == candidates
+      .filter(other => explains_all(other, before))
+      .count(other => explains(other, added))
+}
+
+proof fn real_answer_is_listed(
+  forecast: [Answer],
+  suspects: [Blueprint],
+  truth: Blueprint,
+  kept: [Note],
+  moves: [Move],
+  real: Answer,
+) {
+  spec starts = standing_after(suspects, kept.map(note => note.move))
+
+  require foretells(forecast, starts, moves), suspects.has(truth)
+  require ends_in(state_after(truth, kept), moves, real.outcome)
+  require real.count == starts.count(start => ends_in(start, moves, real.outcome))
+
+  claim forecast.has(real) and real.count < suspects.size
+
+  prove starts.has(state_after(truth, kept))
+  if forecast.first_where(answer => ends_in(state_after(truth, kept), moves, answer.outcome))
+      is some(listed) {
+    prove listed.outcome == real.outcome
+    prove listed == real
+  }
+}
