@@ -159,7 +159,6 @@ pub fn best_experiment(suspects: [Blueprint], made: [Move]) -> Experiment? {
   emptied = suspects.map(suspect => Oven(suspect, batch_size))
   var limit = 1
   loop {
-    invariant limit >= 1
     invariant takes_at_least(as_they_stand, limit) and takes_at_least(as_new, limit - 1)
 
     afresh =

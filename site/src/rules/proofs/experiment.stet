@@ -82,7 +82,6 @@ proof fn falls_short(starts: [State], moves: [Move], longest: Int) {
   require every move: Move { is_exhausted(starts, move, longest) }
   claim end_alike(starts, moves)
 
-  if moves.size > 0 { prove is_exhausted(starts, moves[0], longest) }
   if moves.size > 1 {
     falls_short(starts, moves[1..], longest)
     all_end_the_same(starts, moves[0], moves[1..])
@@ -153,7 +152,6 @@ proof fn last_note_decides(
       } else {
         new_note_is_an_end(truth, kept, moves, after, index)
         new_note_is_an_end(suspect, kept, moves, after, index)
-        prove end_alike(starts, moves[..index - kept.size + 1])
       }
     }
 
@@ -213,12 +211,6 @@ proof fn notes_only_grow(truth: Blueprint, kept: [Note], moves: [Move], after: [
   claim every other: Blueprint {
     if explains(other, after) { explains(other, kept) }
   }
-
-  prove every index in 0..kept.size { after[index] == kept[index] } by {
-    old_note_stays(truth, kept, moves, after, index)
-  }
-
-  prove after[..kept.size] == kept
 }
 
 proof fn only_suspects_are_left(
@@ -254,9 +246,4 @@ proof fn real_answer_is_listed(
   claim forecast.has(real) and real.count < suspects.size
 
   prove starts.has(state_after(truth, kept))
-  if forecast.first_where(answer => ends_in(state_after(truth, kept), moves, answer.outcome))
-      is some(listed) {
-    prove listed.outcome == real.outcome
-    prove listed == real
-  }
 }
