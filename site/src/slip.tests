@@ -216,6 +216,16 @@ test "Run it writes nothing if another tab has moved on unheard" {
   expect tab.stored(:local, "bakery") == saved and plan(tab) == ""
 }
 
+test "Run it keeps the notes that couldn't be saved" {
+  tab = open_bakery()
+  tab.set_storage_full(true)
+  play(tab, "RV")
+  tab.click(ask)
+  steps = plan(tab).size
+  tab.click("Run it")
+  expect tab.count(css(".line")) == 2 + steps and marked(tab).size == 1
+}
+
 test "Run it saves just what pressing the steps would, until any lesson is settled" {
   set_time_limit(120s)
   address = "/?oven={each(1..=10)}"

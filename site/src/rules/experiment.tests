@@ -53,6 +53,13 @@ test "a new batch loses a tie, and is only started when the dough that's left wo
   expect best_experiment(sizes, spell("RP".repeat(23)))?.starts_batch == false
 }
 
+test "a new batch wins a tie on steps if it splits the suspects more evenly" {
+  // Going on with L L V V V takes five steps too, but splits them 4 and 2.
+  letters = "RRRRPPVPRVLPRRRPPRPPLPPVVPLPLVPVLRPLLVPRVVRVPRVPRRPVLLRRPLVPVRPVPPRVLVLVVLPP"
+  expect suggested(6, letters)
+    == trying("LLLL", [(:loaded(3), 3), (:refused(3), 3)], starts_batch: true)
+}
+
 // The rest is a slow model, written from the ticket. It tries every list of steps, a length at a
 // time, and runs each suspect from the start of the batch.
 
