@@ -2,7 +2,7 @@
 
 A puzzle game in a web page. An old bakery's oven has two loading doors, one exit and a lever, and a brick wall in front of everything else.
 
-1. **Experiment.** Load lettered loaves, work the lever and pull them out, by clicking or with the arrow keys. A notebook records each loaf's order and brownness, and counts the ovens that could have behaved that way.
+1. **Experiment.** Load lettered loaves, work the lever and pull them out, by clicking or with the arrow keys. A notebook records each loaf's order and brownness, counts the ovens that could have behaved that way, and lists the pieces that are still open. If you're stuck, the button under the controls suggests an experiment.
 2. **Build a model** from racks, chutes and turntables. It runs through your notes and stops at the first one that it gets wrong. If you hand in a wrong one, the baker runs a batch that shows why.
 3. **Deliver.** When the model matches, the wall falls down, and a customer asks for a tray in a particular order, sometimes with an exact brownness.
 
@@ -13,6 +13,7 @@ It's written in Stet, whose pages are experimental. It has been tried only in Ch
     stet run --watch    # serves it at http://127.0.0.1:8080
     stet prove          # proves the claims
     stet test           # runs the tests, a few of them in Chromium
+    stet test --scripts # also times the built page, which needs Python
     stet release        # writes the site to site/dist
 
 ## The rules
@@ -26,7 +27,7 @@ SPEC.md leaves the details open, and these are the choices made here.
 - A **batch** has 26 loaves. A new one starts from an empty oven, and the notebook lists the loaves that were raked out of the last.
 - A **delivery** starts from an empty oven too, and its dough goes in alphabetically.
 - An oven has three **stars**: for matching it with no wrong guess or revealed piece, for delivering, and for delivering in the fewest moves possible with no hint since last starting over. A star is kept until its oven is bricked up. Starting over forgets a hint, and bricking up forgets help.
-- The **notebook** goes at the match. A new note scrolls it to the end. A change to the model that leaves it disagreeing scrolls it to the first line that's wrong, and doesn't move the page.
+- The **notebook** goes at the match. A new note or a new suggestion scrolls it to the end. A change to the model that leaves it disagreeing scrolls it to the first line that's wrong, and doesn't move the page.
 - All the ovens share one **save**. If any of it can't be read, the page says so, and playing on starts every oven afresh. The old text is then kept in the browser's storage, as `bakery.unread`.
 - There's **no server**, and there won't be one. The oven is worked out in the browser from its number, so a determined player can look behind the wall.
 - An **address** whose `oven` isn't a number from 1 to 999,999,999 opens the oven that a plain address would. The page says that there's no such oven, until the player goes to another.
@@ -62,9 +63,17 @@ These hold for every oven and every sequence of moves. Each is about calls that 
 **The study** (notes.stet, study.stet, draft.stet, inspection.stet)
 
 - The notes have every attempt, with what the hidden oven did. A model fits just when it would have left the same notes, and otherwise it's faulted at the first one that it gets wrong.
-- The count of ovens that fit is exact for the list of suspects that it's given, and the notes never rule out the hidden oven. That the list is the kit's whole range is only tested.
+- The suspects are just the ovens that fit, out of the list that's given, and the notes never rule out the hidden oven. That the list is the kit's whole range is only tested.
 - The baker accepts a model just when it's the hidden oven, part for part. Before the match, she shows up a wrong one just when it fits the notes, with a batch that rules it out. That or a request for a piece counts as help. Afterward, neither changes anything.
 - A piece that she reveals is the hidden oven's, and nothing else in the model changes.
+
+**Suggestions** (pieces.stet, experiment.stet)
+
+- A piece is open just when two suspects differ on it, and some piece is open while any two differ.
+- **A suggested experiment rules out at least one suspect,** whichever of them is behind the wall. There is one unless the suspects are all the same oven.
+- **No shorter one could,** with or without a new batch. So the suspects answer alike until its last step.
+- **The count afterward is the one forecast** for the real answer. Every answer that a suspect could give is listed with its exact count, and no other is.
+- The choice among equally short experiments is only tested, as is the order of the forecast and of the open pieces. So is that the page shows and takes the steps that were found.
 
 **The stars and the save** (progress.stet, site/src/game.stet, site/src/app.stet)
 
@@ -80,12 +89,15 @@ These hold for every oven and every sequence of moves. Each is about calls that 
 ## What's only tested
 
 - **That a number always gives the same puzzle.** The oven, the order and par are spelled out for the ten lessons and seven other numbers, and 200 more are held to a checksum. Two games that the first version saved are resumed in the page.
-- **That a walled oven gives nothing away.** At the start and after six kinds of attempt, several ovens that have left the same notes are compared, by all of the page's text and labels and by a list of each element's attributes. The secret is still in the page's memory, for anyone who goes looking.
-- That no two of the 2,430 ovens behave alike, so there's always one right answer and a batch to show up a wrong one. The test covers every pair. That each lesson's suspects are all that its kit can build, once each, is covered in full too.
+- **That a walled oven gives nothing away.** At the start and after six kinds of attempt, several ovens that have left the same notes are compared, with their open pieces, suggestion and forecast showing, by all of the page's text and labels and by a list of each element's attributes. The secret is still in the page's memory, for anyone who goes looking.
+- That no two of the 2,430 ovens behave alike, so there's always one right answer and a batch to show up a wrong one. The test covers every pair. That's also why the search for an experiment ends. That each lesson's suspects start as all that its kit can build, once each, is covered in full too.
+- That a suggestion is the one that the rules choose, against a slow model that tries every list of up to five steps. That its steps are ticked off, that "Run it" saves what pressing them would, that it costs no star, and that it's taken down when it should be. The labels for screen readers are read back, but no screen reader has been tried.
+- That a suggestion comes within a second with 500 lines of notes. test/speed.py times four hard games in the built page, and each takes under a tenth of that.
+- That the notebook scrolls to the right line, and that an address which names no oven is reported.
 - That making up an order always ends, and gives a shuffled tray with the right number of fussy loaves. That the solver ends, and that following the hints always fills the order.
 - That the notebook's move numbers agree with each loaf's brownness, and that it lists just the loaves that were raked out.
 - That a tab which has slept shows no stale hint, and that nothing done at one oven shows at another. That a damaged save is reported, and one that's edited by hand doesn't break the page. That each screen fits a window from 320 pixels wide.
-- That the page hands the rules the right oven and order, and all that it shows and saves. Every lesson is played to three stars. Animations were checked by eye. Sounds are played in a test, but nobody has listened to them.
+- That the page hands the rules the right oven and order, and all that it shows and saves. Every lesson is played to three stars. Animations and the loaves' outlines were checked by eye. Sounds are played in a test, but nobody has listened to them.
 
 A few things are also checked as the game runs, and would stop that one action with a panic: that a random bake brings out its whole tray, that the baker finds a batch to show up a wrong model, and that a hint finds a way.
 
@@ -95,9 +107,9 @@ A few things are also checked as the game runs, and would stop that one action w
 |-|-|
 | rules/ | The game, with no vars or views. Start at oven.stet. rulebook.stet and proofs/ are only for the claims, and aren't built. |
 | picture/ | The SVG. flights.stet works out where each loaf goes, and the others draw. |
-| game.stet, comparison.stet | The state. Only the player's moves and choices are saved, and all else is replayed from them. |
+| game.stet, comparison.stet | The state. Only the player's moves and choices are saved, and all else is replayed from them. A suggestion isn't saved. |
 | app.stet and the rest | The page and its panels, each beside its style sheet and its tests. |
 
 A change to a lesson or to the way that orders are made up changes what links and saved moves mean. The tests in rules/puzzles.tests and game.tests are there to stop that.
 
-The page uses Stet's look, icons, dialogs, toasts and shortcuts. It leaves out extra/data_table, since the notebook is a list of events that mustn't be sorted or filtered; extra/sortable, since parts are chosen and never put in order; extra/undo, since a delivery is already a list of moves; and tooltips, since the key to the parts has to be readable on a phone.
+The page uses Stet's look, icons, dialogs, toasts and shortcuts. It leaves out extra/data_table, since the notebook and the forecast are lists in a fixed order, which mustn't be sorted or filtered; extra/sortable, since parts are chosen and never put in order; extra/undo, since a delivery is already a list of moves; and tooltips, since the key to the parts has to be readable on a phone.
