@@ -92,7 +92,7 @@ These hold for every oven and every sequence of moves. Each is about calls that 
 - **That a walled oven gives nothing away.** At the start and after six kinds of attempt, several ovens that have left the same notes are compared, with their open pieces, suggestion and forecast showing, by all of the page's text and labels and by a list of each element's attributes. The secret is still in the page's memory, for anyone who goes looking.
 - That no two of the 2,430 ovens behave alike, so there's always one right answer and a batch to show up a wrong one. The test covers every pair. That's also why the search for an experiment ends. That each lesson's suspects start as all that its kit can build, once each, is covered in full too.
 - That a suggestion is the one that the rules choose, against a slow model that tries every list of up to five steps. That its steps are ticked off, that "Run it" saves what pressing them would, that it costs no star, and that it's taken down when it should be. The labels for screen readers are read back, but no screen reader has been tried.
-- That a suggestion comes within a second with 500 lines of notes. test/speed.py times four hard games in the built page, and each takes under a tenth of that.
+- That a suggestion comes within a second with 500 lines of notes. test/speed.py times four hard games in the built page, and the slowest takes a tenth to a quarter of that.
 - That the notebook scrolls to the right line, and that an address which names no oven is reported.
 - That making up an order always ends, and gives a shuffled tray with the right number of fussy loaves. That the solver ends, and that following the hints always fills the order.
 - That the notebook's move numbers agree with each loaf's brownness, and that it lists just the loaves that were raked out.
