@@ -4,7 +4,7 @@ A puzzle game in a web page. An old bakery's oven has two loading doors, one exi
 
 1. **Experiment.** Load lettered loaves, work the lever and pull them out, by clicking or with the arrow keys. A notebook records each loaf's order and brownness, counts the ovens that could have behaved that way, and lists the pieces that are still open. If you're stuck, the button under the controls suggests an experiment.
 2. **Build a model** from racks, chutes and turntables. It runs through your notes and stops at the first one that it gets wrong. If you hand in a wrong one, the baker runs a batch that shows why.
-3. **Deliver.** When the model matches, the wall falls down, and a customer asks for a tray in a particular order, sometimes with an exact brownness.
+3. **Deliver.** When the model matches, the wall falls down, and a customer asks for a tray in a particular order, sometimes with an exact brownness. Afterward you can bake the same tray backwards, for fun.
 
 Ten ovens teach the game. Every later number is an oven made from that seed, so a link such as `?oven=4711` gives a friend the same one. Progress is saved in the browser.
 
@@ -15,6 +15,10 @@ It's written in Stet, whose pages are experimental. It has been tried only in Ch
     stet test           # runs the tests, a few of them in Chromium
     stet test --scripts # also times the built page, which needs Python
     stet release        # writes the site to site/dist
+
+## A question for the owner
+
+**What should an oven offer if it can't turn out its tray backwards?** The ticket offers "Now backwards" after every delivery, but SPEC.md says that every order comes from a working sequence of moves. At about one oven in nine there's none for the backwards tray. Oven 11 is the first, so no lesson is affected. SPEC.md's rule is kept: the receipt there says that it can't be done, and has no such button.
 
 ## The rules
 
@@ -40,6 +44,13 @@ SPEC.md leaves the details open, and these are the choices made here.
 - The one that's **suggested** has the fewest steps, counting New batch. Among those, its commonest answer is given by the fewest suspects. After that the first step that differs decides: left, right, lever, pull, New batch. It costs no star.
 - The **forecast** counts the suspects that would give each answer to the last step, commonest first. Among equals, a move comes before an attempt that isn't one, and loaves go alphabetically.
 - A step is **ticked off** when it's taken in the tab that asked. Any other change to the notes takes the suggestion down for good, even the same step in another tab. So does going to another oven, or a reload.
+
+**The backwards tray**
+
+- The first order's receipt offers **Now backwards**, if the oven can do it: the same loaves in the opposite order, each of any shade. It always begins from no moves, and is played like the first, with its own count and par.
+- It's **in par** if it takes no more moves than par, with or without hints.
+- It earns no star and isn't saved. The stars on its ticket are still the first order's.
+- It **ends** with "Back to the first order", a reload, going to another oven, or any change to this oven's saved progress. Progress at another oven leaves it alone. A tab that has slept can only go by the save that it wakes to.
 
 ## What's proved
 
