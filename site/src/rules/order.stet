@@ -3,6 +3,7 @@ import ./blueprint { Blueprint }
 import ./compartment { Mark }
 import ./oven { Move, Oven, replay }
 import ./rulebook { State }
+import ./solver
 
 // One loaf of an order. A fussy customer asks for an exact brownness too.
 pub data Wish { mark: Mark, brownness: Int? = none }
@@ -100,6 +101,21 @@ pub fn Order.improve(edit self, recipe: [Move]) {
     }
 
   if recipe.size < @recipe.size and is_filled(@after(recipe), @wishes) { @recipe = recipe }
+}
+
+// The same loaves in the opposite order, each of any shade. Returns none if the oven can't do that.
+pub fn Order.backwards(self) -> Order? {
+  spec last = @wishes.size - 1
+  spec opposite = range_list(0, last + 1).map(place => Wish { mark: @wishes[last - place].mark })
+  claim match result {
+    some(order) =>
+      order.blueprint == @blueprint and order.wishes == opposite and order.has_least_par()
+    none => is_out_of_reach(@start(), opposite)
+  }
+
+  wishes = @wishes.reversed().map(wish => Wish { mark: wish.mark })
+  recipe = try solver.shortest_way(@after([]), wishes)
+  Order { blueprint: @blueprint, wishes, recipe }
 }
 
 // The number of moves in the best recipe that's known.

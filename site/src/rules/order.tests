@@ -28,3 +28,15 @@ test "a recipe is replaced only by a shorter one that works" {
   order.improve(spell("LL VV PP"))
   expect order.recipe == spell("LL VV PP")
 }
+
+test "backwards, an order has the same loaves in any shade, and a par of its own" {
+  order = fussy_order().backwards() else panic("each loaf can go straight through")
+  expect order.wishes == [Wish { mark: 0 }, Wish { mark: 1 }] and order.par() == 4
+}
+
+// Two of the three loaves would have to share a chute, where the older comes out first.
+test "two chutes can't bring three loaves out backwards" {
+  order = Order.from_recipe(Blueprint(:flap, chute(4), chute(4)), 3, spell("LP LP LP"), [])
+    else panic("the recipe works")
+  expect order.backwards() is none
+}

@@ -81,3 +81,21 @@ test "two hundred more numbers give the puzzles that they always have" {
   expect codec.hex(sha256.sha256(summaries.join("\n")))
     == "8d411207644d8a3a2ec1bfcc93cc7deb6d524de299e92bad7cd9c95ed53e8cb5"
 }
+
+fn backwards_summary(number: OvenNumber) -> Text {
+  order = order_for(number).backwards() else return "impossible"
+  letters = order.wishes.map(wish => "ABCDEF"[wish.mark..wish.mark + 1])
+  "{letters.join(" ")} in {order.par()}"
+}
+
+test backwards_summary {
+  1  => "C A D B in 9"
+  2  => "A C B D in 8"
+  7  => "C B E D A in 11"
+  11 => "impossible"
+  24 => "D F B E A C in 20"
+}
+
+test "every lesson's tray can be baked backwards" {
+  expect order_for(each(1..=10)).backwards() is not none
+}
