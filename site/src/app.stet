@@ -75,7 +75,7 @@ view Bakery() {
       </div>
       if game.is_matched {
         <div>
-          <Ticket/>
+          <Ticket key={game.is_backwards}/>
           <PartsKey kinds={game.puzzle.kit.kinds} mechanism={game.puzzle.blueprint.mechanism}/>
         </div>
       } else {

@@ -8,6 +8,7 @@ import ./rules/delivery { Delivery }
 import ./rules/draft { Correction }
 import ./rules/experiment { Step, best_experiment }
 import ./rules/notes { batch_size, suspects_among }
+import ./rules/order { Order }
 import ./rules/oven { Move, Oven }
 import ./rules/progress { Progress }
 import ./rules/puzzles { OvenNumber, lessons }
@@ -75,7 +76,8 @@ task name_oven_in_address {
 }
 
 pub live puzzle = puzzles.puzzle(@number)
-pub live order = puzzles.order_for(@number)
+live first_order = puzzles.order_for(@number)
+pub live backwards_order = @first_order.backwards()
 
 pub fn progress_of(oven_number: OvenNumber) -> Progress {
   @store.value.ovens.get(oven_number) else Progress {}
@@ -111,13 +113,42 @@ pub fn suggest() {
   @asked = (@number, Suggestion(found, @study))
 }
 
-pub live status = @progress.delivery.status(@order)
+// The backwards tray is played on a scratch copy of an oven's progress, which is never saved.
+data BackwardsTray { number: OvenNumber, order: Order, original: Progress, scratch: Progress }
+
+var begun: BackwardsTray? = none
+
+live backwards: BackwardsTray? = match @begun {
+  some(tray) if tray.number == @number and tray.original == @progress => tray
+  else => none
+}
+
+pub live is_backwards = @backwards is not none
+
+// Once it's over it stays over, even if the player or the progress come back to where they were.
+task forget_backwards {
+  run while @begun is not none and not @is_backwards
+
+  end_backwards()
+}
+
+pub fn begin_backwards() {
+  wanted = @backwards_order else return
+  @begun = BackwardsTray { number: @number, order: wanted, original: @progress, scratch: Progress { ..@progress, delivery: Delivery {} } }
+}
+
+pub fn end_backwards() { @begun = none }
+
+// The order that's on the ticket, and its delivery.
+pub live order = @backwards?.order else @first_order
+pub live delivery = @backwards?.scratch.delivery else @progress.delivery
+pub live status = @delivery.status(@order)
 
 pub live scene = {
-  attempts = @progress.delivery.attempts
+  attempts = @delivery.attempts
   if not @is_matched {
     Scene(Oven(@puzzle.blueprint, batch_size), @study.current.moves)
-  } else if @progress.delivery.was_just_undone {
+  } else if @delivery.was_just_undone {
     // The oven stands still, or the move before would seem to be made again.
     Scene { oven: @order.after(attempts), beat: attempts.size }
   } else {
@@ -126,6 +157,7 @@ pub live scene = {
 }
 
 fn change<R: Owned>(make_change: pure fn(edit Progress) -> R) -> R {
+  if @is_backwards and edit @begun is some(tray) { return make_change(edit tray.scratch) }
   playing = @number
   @store.change(it => it.change(playing, make_change))
 }

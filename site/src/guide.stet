@@ -44,7 +44,9 @@ pub view Help(on.close) {
       </li>
       <li>
         <strong>"Deliver. "</strong>
-        "When your model matches, the wall comes down and a customer asks for a tray in a particular order."
+        "When your model matches, the wall comes down and a customer asks for a tray in a particular order. Afterward, if the oven can do it, "
+        <strong>"Now backwards"</strong>
+        " asks for the same loaves in the opposite order, just for fun: it earns no star and isn't saved."
       </li>
     </ol>
     <h3>"If you're stuck"</h3>

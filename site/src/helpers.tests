@@ -17,6 +17,12 @@ pub fn play(tab: BrowserTab, letters: Str) {
 
 pub fn report(tab: BrowserTab) -> Text { tab.texts(css(".report")).join("") }
 
+pub fn shown_advice(tab: BrowserTab) -> Text { tab.texts(css(".advice")).join("") }
+
+pub fn stars(tab: BrowserTab) -> List<Bool> {
+  [1, 2, 3].map(place => tab.count(css(".star-list .is-earned:nth-child({place})")) == 1)
+}
+
 // Puts a part in one bay of the model.
 pub fn fit(tab: BrowserTab, bay: Str, kind: Str, capacity: Int) {
   tab.click("{bay} {kind}")

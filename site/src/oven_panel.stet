@@ -20,7 +20,7 @@ pub view OvenPanel() {
     <p class="report" role="status">
       match game.scene.latest {
         some(step) => "{words.report(step.move, step.outcome)}"
-        none if game.progress.delivery.was_just_undone => "That move is taken back."
+        none if game.delivery.was_just_undone => "That move is taken back."
         none if game.is_matched => "The wall is down, the oven is empty, and a customer is waiting."
         none => "The oven is hot and empty. Push a loaf in at either door."
       }

@@ -1,7 +1,7 @@
 .ticket { display: grid; grid-template-columns: minmax(0, 1fr); gap: 0.8rem; align-self: start; padding: 1.1rem 1.3rem 1.2rem; }
 
 .matched { margin: 0 0 0.2rem; font-size: 0.85rem; font-weight: 700; color: #2f6f3a; }
-h3 { margin: 0; font-size: 1.3rem; }
+h3 { margin: 0; font-size: 1.3rem; outline: none; }
 ol { margin: 0; padding: 0; list-style: none; }
 
 .wishes { display: flex; gap: 0.35rem; }
@@ -50,10 +50,11 @@ strong.shade { color: #8f2f12; }
 
 .advice { display: flex; align-items: center; min-height: 3.4rem; margin: 0; padding: 0.3rem 0.75rem; border-radius: 4px; background: #38261a10; }
 .is-spoiled { background: #f6d5c3; color: #7d1d09; }
-.is-delivered { justify-content: center; background: #2f6f3a; color: white; font: 700 1.4rem var(--font-heading); }
+.is-delivered { justify-content: center; background: #2f6f3a; color: white; font: 700 1.4rem var(--font-heading); text-align: center; }
 
 .buttons { display: flex; flex-wrap: wrap; gap: 0.5rem; }
 .buttons > * { flex: 1; min-height: 2.6rem; padding-inline: 0.4rem; }
+.buttons .one-way { min-height: 0; margin: 0; font-size: 0.85rem; text-align: center; color: #6b5440; }
 
 @media (max-width: 359px) {
   .ticket { padding-inline: 0.5rem; }

@@ -15,14 +15,23 @@ const golden = 4
 pub view Ticket() {
   <section class="ticket paper light" aria-label="The order">
     <header>
-      <p class="matched">"That's the oven! Now put it to work."</p>
-      <h3>"{game.puzzle.customer} would like, in this order"</h3>
+      if game.is_backwards {
+        <p class="matched">"This one's for fun. It earns no star, and isn't saved."</p>
+        // The button that led here has gone, so a screen reader goes on from this.
+        <h3 tabindex="-1" autofocus>
+          "The backwards tray. {game.puzzle.customer} would like, in this order"
+        </h3>
+      } else {
+        <p class="matched">"That's the oven! Now put it to work."</p>
+        <h3>"{game.puzzle.customer} would like, in this order"</h3>
+      }
     </header>
     <ol class="wishes">
       for place, wish in game.order.wishes key place { <WishCard place={place} wish={wish}/> }
     </ol>
     <Tally/>
     if game.status == :delivered { <Receipt/> } else { <Corrections/> }
+    if game.is_backwards or game.status == :delivered { <OtherTray/> }
     <StarList/>
   </section>
 }
@@ -53,7 +62,7 @@ view WishCard(place: Int, wish: Wish) {
 }
 
 view Tally() {
-  live moves = game.progress.delivery.moves(game.order)
+  live moves = game.delivery.moves(game.order)
 
   <p class="count">
     <strong>{@moves.size.with_noun("move", "moves")}</strong>
@@ -70,7 +79,7 @@ view Tally() {
 }
 
 view Corrections() {
-  live delivery = game.progress.delivery
+  live delivery = game.delivery
   live has_begun = not @delivery.moves(game.order).is_empty()
 
   // The hint itself isn't kept, since another tab may change the delivery at any time.
@@ -79,7 +88,7 @@ view Corrections() {
 
   fn ask_for_hint() {
     game.record_hint()
-    @asked_about = game.progress.delivery
+    @asked_about = game.delivery
   }
 
   <p class="advice" class.is-spoiled={game.status == :spoiled} role="status">{advice(@hint)}</p>
@@ -99,7 +108,7 @@ fn advice(hint: Hint?) -> Text {
     some(:next(move)) => "The baker's next move: {words.move_name(move).lower_ascii()}."
     some(:go_back(count)) => "It can't be done from here. Undo {count.with_noun("move", "moves")}."
     none if game.status == :spoiled => complaint()
-    none if game.puzzle.fussy_count > 0 =>
+    none if game.order.wishes.any(wish => wish.brownness is not none) =>
       "A loaf's tag is its brownness now. The pull that brings it out adds one more."
     none => "The dough goes in alphabetically, so the oven has to do the shuffling."
   }
@@ -117,10 +126,21 @@ fn complaint() -> Text {
   "That was loaf {words.letter(mark)}, and {words.letter(wish.mark)} had to be next. Undo, or start over."
 }
 
+fn praise() -> Text {
+  if game.is_backwards {
+    over = game.delivery.moves(game.order).size - game.order.par()
+    if over > 0 {
+      return "Delivered backwards, {over.with_noun("move", "moves")} over par."
+    }
+
+    return "Delivered backwards, in par!"
+  }
+
+  if game.number == lessons.size { "You're a master baker!" } else { "Delivered, still warm!" }
+}
+
 view Receipt() {
-  <p class="advice is-delivered" role="status">
-    if game.number == lessons.size { "You're a master baker!" } else { "Delivered, still warm!" }
-  </p>
+  <p class="advice is-delivered" role="status">{praise()}</p>
   <div class="buttons">
     <button on.click={game.restart_delivery()}>
       <Icon name={icons.rotate_ccw}/>"Bake it again"
@@ -129,6 +149,23 @@ view Receipt() {
       <a class="button primary" href="?oven={next}" autofocus>
         "Next oven"<Icon name={icons.arrow_right}/>
       </a>
+    }
+  </div>
+}
+
+// The way from the first order's receipt to the backwards tray, and back.
+view OtherTray() {
+  <div class="buttons">
+    if game.is_backwards {
+      <button on.click={game.end_backwards()}>
+        <Icon name={icons.receipt_text}/>"Back to the first order"
+      </button>
+    } else if game.backwards_order is none {
+      <p class="one-way">"This oven can't bring these loaves out backwards."</p>
+    } else {
+      <button on.click={game.begin_backwards()}>
+        <Icon name={icons.arrow_left_right}/>"Now backwards"
+      </button>
     }
   </div>
 }

@@ -1,5 +1,7 @@
 import test_tabs { BrowserTab, css }
-import ./helpers { assemble, first_recipe, fit, match_first_oven, open_bakery, play, report }
+import ./helpers {
+  assemble, first_recipe, fit, match_first_oven, open_bakery, play, report, shown_advice, stars,
+}
 import ./rules/oven { Move, spell }
 
 with test_tabs
@@ -9,12 +11,6 @@ fn open_first_order() -> BrowserTab {
   play(tab, "LR")
   match_first_oven(tab)
   tab
-}
-
-fn shown_advice(tab: BrowserTab) -> Text { tab.texts(css(".advice")).join("") }
-
-fn stars(tab: BrowserTab) -> List<Bool> {
-  [1, 2, 3].map(place => tab.count(css(".star-list .is-earned:nth-child({place})")) == 1)
 }
 
 test "the order starts from an empty oven, and par earns all three stars" {

@@ -1,0 +1,133 @@
+// The backwards tray, as it's played in the page.
+import test_tabs { BrowserTab, css }
+import ./helpers {
+  assemble, first_recipe, match_first_oven, open_bakery, play, report, shown_advice, stars,
+}
+import ./rules/blueprint { Blueprint, chute, rack, turntable }
+import ./rules/puzzles
+import ./words
+
+with test_tabs
+
+// One of the shortest ways to fill the first oven's order backwards.
+const backwards_recipe = "LRL PP LP VP"
+
+fn open_receipt(number: Int, model: Blueprint, recipe: Str) -> BrowserTab {
+  tab = open_bakery(address: "/?oven={number}")
+  assemble(tab, model)
+  tab.click("This is the oven")
+  play(tab, recipe)
+  tab
+}
+
+fn open_first_receipt() -> BrowserTab {
+  open_receipt(1, Blueprint(:flap, rack(3), chute(2)), first_recipe)
+}
+
+fn open_backwards() -> BrowserTab {
+  tab = open_first_receipt()
+  tab.click("Now backwards")
+  tab
+}
+
+// The loaves that are wanted, the count of moves and par.
+fn ticket(tab: BrowserTab) -> Text {
+  "{tab.texts(css(".wishes .loaf")).join(" ")}, {tab.texts(css(".count > *")).join(", ")}"
+}
+
+test "once the order is delivered, the same customer wants it backwards" {
+  tab = open_bakery()
+  match_first_oven(tab)
+  expect not tab.is_visible("Now backwards")
+  play(tab, first_recipe)
+  expect not tab.is_visible("Back to the first order")
+  tab.click("Now backwards")
+  expect tab.texts(css(".ticket h3"))
+    == ["The backwards tray. The milkman would like, in this order"]
+  expect ticket(tab) == "C A D B, 0 moves, Par is 9"
+  expect tab.count(css(".bakehouse .is-inside")) == 0 and tab.count(css(".is-cooling")) == 0
+  play(tab, backwards_recipe)
+  expect shown_advice(tab) == "Delivered backwards, in par!" and tab.is_disabled("Work lever")
+  expect tab.is_visible("Next oven") and not tab.is_visible("Now backwards")
+}
+
+test "a wrong loaf spoils the backwards tray, and Undo, Hint and Start over work on it" {
+  tab = open_backwards()
+  play(tab, "LP")
+  expect shown_advice(tab) == "That was loaf A, and C had to be next. Undo, or start over."
+  tab.click("Undo")
+  expect ticket(tab) == "C A D B, 1 move, Par is 9" and report(tab) == "That move is taken back."
+  tab.click("Hint")
+  expect shown_advice(tab) == "The baker's next move: load right."
+  play(tab, "L")
+  tab.click("Hint")
+  expect shown_advice(tab) == "It can't be done from here. Undo 1 move."
+  tab.click("Start over")
+  expect ticket(tab) == "C A D B, 0 moves, Par is 9"
+}
+
+test "the keys play the backwards tray, and Z undoes a move until it's delivered" {
+  tab = open_backwards()
+  for name in "z left left z right left down down left down up down z up".split(' ') {
+    tab.press(name)
+  }
+
+  expect ticket(tab) == "C A D B, 9 moves, Par is 9"
+  expect shown_advice(tab) == "Delivered backwards, in par!"
+}
+
+test "the receipt goes by the moves alone, and Bake it again starts the backwards tray afresh" {
+  tab = open_backwards()
+  play(tab, "VV" + backwards_recipe)
+  expect shown_advice(tab) == "Delivered backwards, 2 moves over par."
+  tab.click("Bake it again")
+  expect ticket(tab) == "C A D B, 0 moves, Par is 9"
+  tab.click("Hint")
+  play(tab, "P" + backwards_recipe)
+  expect shown_advice(tab) == "Delivered backwards, in par!"
+}
+
+test "par on the backwards tray doesn't earn the star that the first order missed" {
+  tab = open_receipt(2, Blueprint(:left_paddle, chute(2), rack(3)), "VRLRR PV PPP")
+  expect ticket(tab) == "D B C A, 10 moves, Par is 9" and stars(tab) == [true, true, false]
+  tab.click("Now backwards")
+  expect ticket(tab) == "A C B D, 0 moves, Par is 8"
+  play(tab, "RP RRPP RP")
+  expect shown_advice(tab) == "Delivered backwards, in par!" and stars(tab) == [true, true, false]
+  tab.click("Back to the first order")
+  expect ticket(tab) == "D B C A, 10 moves, Par is 9" and stars(tab) == [true, true, false]
+}
+
+test "a fussy customer takes the backwards tray in any shade" {
+  tab = open_receipt(7, Blueprint(:right_paddle, turntable(4), turntable(2)), "LLLV RRP VV PPPP")
+  expect ticket(tab) == "A D E B C, 13 moves, Par is 13"
+  expect tab.texts(css(".wishes strong.shade")) == ["brown 5", "brown 5"]
+  tab.click("Now backwards")
+  expect ticket(tab) == "C B E D A, 0 moves, Par is 11"
+  expect tab.count(css(".wishes .shade", text: "any shade")) == 5
+  expect shown_advice(tab).starts_with("The dough goes in alphabetically")
+  play(tab, "LLLL PRV PPPP")
+  expect tab.texts(css(".is-cooling .loaf"))[3..] == ["D", "E"]
+  expect tab.texts(css(".is-cooling .brownness"))[3..] == ["6", "3"]
+  expect shown_advice(tab) == "Delivered backwards, in par!"
+}
+
+test "a stranger's oven has a backwards tray too" {
+  model = Blueprint(:rocker, chute(2), chute(3), middle: turntable(4))
+  tab = open_receipt(24, model, "RRLRL VLP VP VVV PPP VP")
+  expect ticket(tab).starts_with("C A E B F D, 18 moves") and tab.count(css(".one-way")) == 0
+  tab.click("Now backwards")
+  expect ticket(tab) == "D F B E A C, 0 moves, Par is 20"
+  play(tab, "LLVLR VVLRP VVP VVPP VPP")
+  expect shown_advice(tab) == "Delivered backwards, in par!"
+}
+
+// With two chutes, C can only come first if A and B wait on the right. Then E has to pass D, which
+// puts D behind B, and C E A D B wants it in front.
+test "an oven that can't bring its tray out backwards says so, and doesn't ask for it" {
+  tab = open_receipt(11, Blueprint(:right_paddle, chute(4), chute(3)), "")
+  for move in puzzles.order_for(11).recipe { tab.click(words.move_name(move)) }
+  expect ticket(tab) == "B D A E C, 12 moves, Par is 12"
+  expect tab.texts(css(".one-way")) == ["This oven can't bring these loaves out backwards."]
+  expect tab.is_visible("Next oven") and not tab.is_visible("Now backwards")
+}
