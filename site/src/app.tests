@@ -58,7 +58,7 @@ test "the model's buttons and the ticket's fit a window that's 320 wide" {
   expect not tab.overflows_horizontally(css("html"))
 }
 
-type Screen = study | delivery | receipt | oven_list | help
+type Screen = study | delivery | receipt | backwards | backwards_receipt | oven_list | help
 
 // Each layout is tightest at its least width, which is one more than a style sheet's max-width.
 const tight_widths = [320, 360, 441, 561, 681, 821, 1101]
@@ -70,14 +70,21 @@ const boxes: List<Text> = [
 
 test "nothing spills out of its panel or its button, on any screen, from 320 wide" {
   set_time_limit(120s)
-  screen = each(Screen.study, :delivery, :receipt, :oven_list, :help)
+  screen =
+    each(Screen.study, :delivery, :receipt, :backwards, :backwards_receipt, :oven_list, :help)
   order = puzzles.order_for(10)
   tab = open_bakery(address: "/?oven=10")
   helpers.assemble(tab, order.blueprint)
   play(tab, "LRV")
-  if screen is :delivery | :receipt { tab.click("This is the oven") }
-  if screen == :receipt {
+  is_backwards = screen is :backwards | :backwards_receipt
+  if is_backwards or screen is :delivery | :receipt { tab.click("This is the oven") }
+  if is_backwards or screen == :receipt {
     for move in order.recipe { tab.click(words.move_name(move)) }
+  }
+
+  if is_backwards { tab.click("Now backwards") }
+  if screen == :backwards_receipt and order.backwards() is some(backwards) {
+    for move in backwards.recipe { tab.click(words.move_name(move)) }
   }
 
   if screen == :oven_list { tab.click("Ovens") }

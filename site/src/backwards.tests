@@ -1,9 +1,11 @@
 // The backwards tray, as it's played in the page.
+import json
 import test_tabs { BrowserTab, css }
 import ./helpers {
   assemble, first_recipe, match_first_oven, open_bakery, play, report, shown_advice, stars,
 }
 import ./rules/blueprint { Blueprint, chute, rack, turntable }
+import ./rules/oven { spell }
 import ./rules/puzzles
 import ./words
 
@@ -130,4 +132,110 @@ test "an oven that can't bring its tray out backwards says so, and doesn't ask f
   expect ticket(tab) == "B D A E C, 12 moves, Par is 12"
   expect tab.texts(css(".one-way")) == ["This oven can't bring these loaves out backwards."]
   expect tab.is_visible("Next oven") and not tab.is_visible("Now backwards")
+}
+
+test "the button or a reload returns to the first receipt as it was, and the next try starts afresh" {
+  tab = open_first_receipt()
+  (receipt, save) = (tab.screen(), tab.stored(:local, "bakery"))
+  tab.click("Now backwards")
+  play(tab, each("LR", "LP", backwards_recipe))
+  if tab.is_visible("Hint") { tab.click("Hint") }
+  if each(false, true) { tab.reload() } else { tab.click("Back to the first order") }
+  expect ticket(tab) == "B D A C, 9 moves, Par is 9" and stars(tab) == [true, true, true]
+  expect tab.screen() == receipt and tab.stored(:local, "bakery") == save
+  tab.click("Now backwards")
+  expect ticket(tab) == "C A D B, 0 moves, Par is 9" and tab.is_disabled("Start over")
+}
+
+test "going to another oven ends the backwards tray" {
+  tab = open_backwards()
+  play(tab, backwards_recipe)
+  tab.click("Next oven")
+  expect tab.texts(css(".story h2")) == ["The Long Arm"] and not tab.is_disabled("Load left")
+  tab.back()
+  expect ticket(tab) == "B D A C, 9 moves, Par is 9"
+}
+
+test "bricking the oven up ends the backwards tray, from this tab or another" {
+  tab = open_backwards()
+  play(tab, "LR")
+  mason = if each(false, true) { tab } else { open_bakery(address: "/?oven=1") }
+  for label in ["Ovens", "Brick this one up again", "Brick it up"] { mason.click(label) }
+  expect tab.count(css(".wall:not(.is-open)")) == 1
+  expect tab.count(css(".notebook")) == 1 and tab.count(css(".line")) == 0
+  match_first_oven(tab)
+  expect ticket(tab) == "B D A C, 0 moves, Par is 9"
+}
+
+test "baking the first order again in another tab ends it for good, even by the same moves" {
+  tab = open_backwards()
+  save = tab.stored(:local, "bakery")
+  other = open_bakery(address: "/?oven=1")
+  other.click("Bake it again")
+  expect ticket(tab) == "B D A C, 0 moves, Par is 9"
+  play(other, first_recipe)
+  expect tab.stored(:local, "bakery") == save and ticket(tab) == "B D A C, 9 moves, Par is 9"
+}
+
+test "a tab that wakes to the first order doesn't carry a hint over from the backwards tray" {
+  tab = open_backwards()
+  tab.click("Hint")
+  _ = helpers.sleep_through(tab, other => {
+    other.click("Bake it again")
+    other.click("Hint")
+  })
+
+  expect ticket(tab) == "B D A C, 0 moves, Par is 9"
+  expect shown_advice(tab).starts_with("The dough goes in alphabetically")
+}
+
+test "each tab has its own backwards tray, which outlasts progress at another oven" {
+  tab = open_backwards()
+  (twin, elsewhere) = (open_bakery(address: "/?oven=1"), open_bakery(address: "/?oven=2"))
+  twin.click("Now backwards")
+  for player in [tab, twin, elsewhere, tab] { play(player, "L") }
+  expect ticket(tab) == "C A D B, 2 moves, Par is 9" and ticket(twin) == "C A D B, 1 move, Par is 9"
+  expect elsewhere.count(css(".line")) == 1
+}
+
+const controls: List<Text> = [
+  "Load left", "Load right", "Work lever", "Pull a loaf", "Undo", "Start over", "Hint",
+  "Bake it again",
+]
+
+type Presses = List<u8> where it.size <= 8
+
+test "nothing that's pressed on the backwards tray changes the save" (start: u8, presses: Presses) {
+  set_time_limit(120s)
+
+  // This delivery had a hint, so there's still a star that could be handed out by mistake.
+  moves = json.encode(spell(first_recipe).map(move => "{move.name}"))
+  delivery = `{"attempts":` + moves + `,"had_hint":true}`
+  save =
+    `{"ovens":[[1,{"study":{"is_matched":true},"has_delivered":true,"delivery":` + delivery + `}]]}`
+  tab = open_bakery(address: "/?oven=1")
+  tab.store(:local, "bakery", save)
+  tab.click("Now backwards")
+  recipe = spell(backwards_recipe)
+  for move in recipe[..Int(start) % (recipe.size + 1)] { tab.click(words.move_name(move)) }
+  for press in presses {
+    usable = controls.filter(label => tab.is_visible(label) and not tab.is_disabled(label))
+    tab.click(usable[Int(press) % usable.size])
+  }
+
+  expect ticket(tab).starts_with("C A D B")
+  expect tab.stored(:local, "bakery") == save and stars(tab) == [true, true, false]
+}
+
+test "the focus follows the ticket, so a screen reader keeps its place" {
+  tab = open_backwards()
+  expect tab.is_focused(css(".ticket h3"))
+  if each(false, true) {
+    play(tab, backwards_recipe)
+    expect tab.is_focused("Next oven")
+    expect tab.texts(css(".ticket [role=status]")) == ["Delivered backwards, in par!"]
+  }
+
+  tab.click("Back to the first order")
+  expect tab.is_focused("Next oven")
 }
