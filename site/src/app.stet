@@ -75,7 +75,7 @@ view Bakery() {
       </div>
       if game.is_matched {
         <div>
-          <Ticket key={game.is_backwards}/>
+          <Ticket/>
           <PartsKey kinds={game.puzzle.kit.kinds} mechanism={game.puzzle.blueprint.mechanism}/>
         </div>
       } else {

@@ -234,6 +234,10 @@ test "the focus follows the ticket, so a screen reader keeps its place" {
     play(tab, backwards_recipe)
     expect tab.is_focused("Next oven")
     expect tab.texts(css(".ticket [role=status]")) == ["Delivered backwards, in par!"]
+    if each(false, true) {
+      tab.click("Bake it again")
+      expect tab.is_focused(css(".ticket h3"))
+    }
   }
 
   tab.click("Back to the first order")

@@ -134,7 +134,8 @@ task forget_backwards {
 
 pub fn begin_backwards() {
   wanted = @backwards_order else return
-  @begun = BackwardsTray { number: @number, order: wanted, original: @progress, scratch: Progress { ..@progress, delivery: Delivery {} } }
+  scratch = Progress { ..@progress, delivery: Delivery {} }
+  @begun = BackwardsTray { number: @number, order: wanted, original: @progress, scratch }
 }
 
 pub fn end_backwards() { @begun = none }

@@ -17,9 +17,10 @@ pub view Ticket() {
     <header>
       if game.is_backwards {
         <p class="matched">"This one's for fun. It earns no star, and isn't saved."</p>
-        // The button that led here has gone, so a screen reader goes on from this.
-        <h3 tabindex="-1" autofocus>
-          "The backwards tray. {game.puzzle.customer} would like, in this order"
+        // "Now backwards" and "Bake it again" go when pressed, so a screen reader goes on from
+        // here.
+        <h3 tabindex="-1" autofocus={game.status != :delivered}>
+          "The backwards tray. "<br/>"{game.puzzle.customer} would like, in this order"
         </h3>
       } else {
         <p class="matched">"That's the oven! Now put it to work."</p>
@@ -30,7 +31,11 @@ pub view Ticket() {
       for place, wish in game.order.wishes key place { <WishCard place={place} wish={wish}/> }
     </ol>
     <Tally/>
-    if game.status == :delivered { <Receipt/> } else { <Corrections/> }
+    if game.status == :delivered {
+      <Receipt key={game.is_backwards}/>
+    } else {
+      <Corrections key={game.is_backwards}/>
+    }
     if game.is_backwards or game.status == :delivered { <OtherTray/> }
     <StarList/>
   </section>
