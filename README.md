@@ -18,7 +18,7 @@ It's written in Stet, whose pages are experimental. It has been tried only in Ch
 
 ## A question for the owner
 
-**What should an oven offer if it can't turn out its tray backwards?** The ticket offers "Now backwards" after every delivery, but SPEC.md says that every order comes from a working sequence of moves. At about one oven in nine there's none for the backwards tray. Oven 11 is the first, so no lesson is affected. SPEC.md's rule is kept: the receipt there says that it can't be done, and has no such button.
+**What should an oven offer if it can't turn out its tray backwards?** The ticket offers "Now backwards" after every delivery, but SPEC.md says that every order comes from a working sequence of moves. At 45 of the first 400 ovens there's none for the backwards tray. Oven 11 is the first, so no lesson is affected. SPEC.md's rule is kept: the receipt there says that it can't be done, and has no such button.
 
 ## The rules
 
@@ -67,6 +67,7 @@ These hold for every oven and every sequence of moves. Each is about calls that 
 
 - **Every order comes from a working sequence of moves.** An order can't exist without a recipe that fills it from an empty oven, and a number's order is for that number's oven.
 - **Par is the fewest moves possible,** for any tray and any number of fussy loaves.
+- **A backwards order** is for the same oven and the same loaves, in the opposite order and of any shade, and its par is the fewest moves possible. There is one just when some sequence of moves would fill it.
 - A tray counts as delivered just when all the loaves have come out in order, each as brown as was asked, and as spoiled just when a wrong one has come out. Only real moves are counted.
 - Undo takes back just the last move, leaves the oven as it was before that, and doesn't wipe out a hint.
 - A hint's move is the first of a shortest way. If it says to go back, that's as far as is needed and no further.
@@ -88,7 +89,7 @@ These hold for every oven and every sequence of moves. Each is about calls that 
 
 **The stars and the save** (progress.stet, site/src/game.stet, site/src/app.stet)
 
-- The first is shown just when the oven was matched with no help. A move earns the second just when the tray is delivered, and the third just when that took no more than par with no hint on record. That the Hint button records one is only tested.
+- The first is shown just when the oven was matched with no help. A move earns the second just when the first order is delivered, and the third just when that took no more than par with no hint on record. That the Hint button records one is only tested.
 - No change that the page makes through `Progress.change` takes back a star, loses a note, puts the wall back or forgets help, and a hint is only forgotten with all of its delivery's moves. That no other button hands out a star is only tested.
 - `Saved.change` and `Saved.forget` leave every other oven as it was.
 - The page's saves are written only in game.stet's `change`, in turning the sound on or off, and in bricking an oven up, which needs a yes first. Those claims rest on Stet's experimental model of a page. That the first and the last go through the functions above isn't proved, and a save that's edited by hand or can't be read is outside all of this.
@@ -104,6 +105,7 @@ These hold for every oven and every sequence of moves. Each is about calls that 
 - That no two of the 2,430 ovens behave alike, so there's always one right answer and a batch to show up a wrong one. The test covers every pair. That's also why the search for an experiment ends. That each lesson's suspects start as all that its kit can build, once each, is covered in full too.
 - That a suggestion is the one that the rules choose, against a slow model that tries every list of up to five steps. That its steps are ticked off, that "Run it" saves what pressing them would, that it costs no star, and that it's taken down when it should be. The labels for screen readers are read back, but no screen reader has been tried.
 - That a suggestion comes within a second with 500 lines of notes. test/speed.py times four hard games in the built page, and the slowest takes a tenth to a quarter of that.
+- **That nothing done on the backwards tray changes the save or a star.** game.stet's `change` sends it all to a scratch copy, and the save is compared after generated presses. The prover can't read a claim about that var. That the tray ends when it should, that its receipt is right about par, and that the focus follows it.
 - That the notebook scrolls to the right line, and that an address which names no oven is reported.
 - That making up an order always ends, and gives a shuffled tray with the right number of fussy loaves. That the solver ends, and that following the hints always fills the order.
 - That the notebook's move numbers agree with each loaf's brownness, and that it lists just the loaves that were raked out.
@@ -118,7 +120,7 @@ A few things are also checked as the game runs, and would stop that one action w
 |-|-|
 | rules/ | The game, with no vars or views. Start at oven.stet. rulebook.stet and proofs/ are only for the claims, and aren't built. |
 | picture/ | The SVG. flights.stet works out where each loaf goes, and the others draw. |
-| game.stet, comparison.stet | The state. Only the player's moves and choices are saved, and all else is replayed from them. A suggestion isn't saved. |
+| game.stet, comparison.stet | The state. Only the player's moves and choices are saved, and all else is replayed from them. A suggestion isn't saved, and nor is the backwards tray. |
 | app.stet and the rest | The page and its panels, each beside its style sheet and its tests. |
 
 A change to a lesson or to the way that orders are made up changes what links and saved moves mean. The tests in rules/puzzles.tests and game.tests are there to stop that.

@@ -243,3 +243,9 @@ test "the focus follows the ticket, so a screen reader keeps its place" {
   tab.click("Back to the first order")
   expect tab.is_focused("Next oven")
 }
+
+test "How to play explains the backwards tray" {
+  tab = open_bakery()
+  tab.click("How to play")
+  expect tab.has_text(css(".steps"), "Now backwards asks for the same loaves in the opposite order")
+}
