@@ -54,7 +54,12 @@ SPEC.md leaves the details open, and these are the choices made here.
 
 ## What's proved
 
-These hold for every oven and every sequence of moves. Each is about calls that return, and none says how long a call takes. The files are in site/src/rules, unless a folder is named.
+These hold for every oven and every sequence of moves. They share two gaps:
+
+- They're about the game's rules. That the page hands the rules the right oven, order and move, and shows and saves what they answer, is only tested.
+- They say that an answer is right, but not that the search for it ends, or how soon.
+
+The files are in site/src/rules, unless a folder is named.
 
 **The oven** (oven.stet, compartment.stet)
 
@@ -75,9 +80,9 @@ These hold for every oven and every sequence of moves. Each is about calls that 
 **The study** (notes.stet, study.stet, draft.stet, inspection.stet)
 
 - The notes have every attempt, with what the hidden oven did. A model fits just when it would have left the same notes, and otherwise it's faulted at the first one that it gets wrong.
-- The suspects are just the ovens that fit, out of the list that's given, and the notes never rule out the hidden oven. That the list is the kit's whole range is only tested.
-- The baker accepts a model just when it's the hidden oven, part for part. Before the match, she shows up a wrong one just when it fits the notes, with a batch that rules it out. That or a request for a piece counts as help. Afterward, neither changes anything.
-- A piece that she reveals is the hidden oven's, and nothing else in the model changes.
+- The suspects are just the ovens that fit the notes, out of a list of those that could be behind this wall. The notes never rule out the hidden oven. That the list is complete is only tested.
+- The baker accepts a model just when it's the hidden oven, part for part. If a wrong one fits the notes, she runs a batch that rules it out, and that counts as help. So does asking for a piece. Any other wrong model costs nothing, and once the wall is down, she changes nothing.
+- A piece that she reveals is the hidden oven's, and goes into the model. Putting it in changes no other piece, but that she does nothing more to the model is only tested.
 
 **Suggestions** (pieces.stet, experiment.stet)
 
@@ -85,14 +90,16 @@ These hold for every oven and every sequence of moves. Each is about calls that 
 - **A suggested experiment rules out at least one suspect,** whichever of them is behind the wall. There is one unless the suspects are all the same oven.
 - **No shorter one could,** with or without a new batch. So the suspects answer alike until its last step.
 - **The count afterward is the one forecast** for the real answer. Every answer that a suspect could give is listed with its exact count, and no other is.
-- The choice among equally short experiments is only tested, as is the order of the forecast and of the open pieces. So is that the page shows and takes the steps that were found.
+- The choice among equally short experiments is only tested, as is the order of the forecast and of the open pieces.
 
 **The stars and the save** (progress.stet, site/src/game.stet, site/src/app.stet)
 
-- The first is shown just when the oven was matched with no help. A move earns the second just when the first order is delivered, and the third just when that took no more than par with no hint on record. That the Hint button records one is only tested.
-- No change that the page makes through `Progress.change` takes back a star, loses a note, puts the wall back or forgets help, and a hint is only forgotten with all of its delivery's moves. That no other button hands out a star is only tested.
-- `Saved.change` and `Saved.forget` leave every other oven as it was.
-- The page's saves are written only in game.stet's `change`, in turning the sound on or off, and in bricking an oven up, which needs a yes first. Those claims rest on Stet's experimental model of a page. That the first and the last go through the functions above isn't proved, and a save that's edited by hand or can't be read is outside all of this.
+- **A star is earned just when its deed is done.** The first is for a match with no help. A move earns the second when it fills the order, and the third when that took no more than par with no hint on record. It's only tested that the Hint button records a hint, that no other button hands out a star, and that the backwards tray earns none.
+- **Playing never takes back a star,** loses a note, puts the wall back or forgets help. A hint is only forgotten along with all of its delivery's moves.
+- **Playing at one oven, or bricking it up, leaves the others as they were.** It's only tested that the right oven is bricked up.
+- **The page saves only when you play, switch the sound, or say yes to bricking up.** This rests on Stet's experimental model of a page.
+
+It's only tested that every change to the save goes through these rules. A save that's edited by hand or can't be read is outside them.
 
 **The wall** (site/src/picture/proofs/flights.stet)
 
