@@ -16,10 +16,6 @@ It's written in Stet, whose pages are experimental. It has been tried only in Ch
     stet test --scripts # also times the built page, which needs Python
     stet release        # writes the site to site/dist
 
-## A question for the owner
-
-**What should an oven offer if it can't turn out its tray backwards?** The ticket offers "Now backwards" after every delivery, but SPEC.md says that every order comes from a working sequence of moves. At 45 of the first 400 ovens there's none for the backwards tray. Oven 11 is the first, so no lesson is affected. SPEC.md's rule is kept: the receipt there says that it can't be done, and has no such button.
-
 ## The rules
 
 SPEC.md leaves the details open, and these are the choices made here.
@@ -48,6 +44,7 @@ SPEC.md leaves the details open, and these are the choices made here.
 **The backwards tray**
 
 - The first order's receipt offers **Now backwards**, if the oven can do it: the same loaves in the opposite order, each of any shade. It always begins from no moves, and is played like the first, with its own count and par.
+- An oven that **can't** give its tray backwards says so on the receipt, and has no such button. That's 45 of the first 400 ovens, and no lesson.
 - It's **in par** if it takes no more moves than par, with or without hints.
 - It earns no star and isn't saved. The stars on its ticket are still the first order's.
 - It **ends** with "Back to the first order", a reload, going to another oven, or any change to this oven's saved progress. Progress at another oven leaves it alone. A tab that has slept can only go by the save that it wakes to.
