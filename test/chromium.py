@@ -1,0 +1,90 @@
+"""Drives the built page in Chromium, for the scripts in this folder."""
+import contextlib
+import functools
+import http.server
+import json
+import os
+import shutil
+import subprocess
+import sys
+import tempfile
+import threading
+import time
+
+MOVES = {"L": "load_left", "R": "load_right", "V": "lever", "P": "pull"}
+
+
+def spell(letters):
+    return [MOVES[letter] for letter in letters.replace(" ", "")]
+
+
+class Site(http.server.SimpleHTTPRequestHandler):
+    def log_message(self, *_):
+        pass
+
+
+class Tab:
+    def __init__(self, command, site):
+        # Chromium takes commands on descriptor 3, and answers on 4.
+        shell = ["sh", "-c", 'exec "$@" 3<&0 4>&1 >/dev/null 2>&1', "sh"]
+        self.process = subprocess.Popen(shell + command, stdin=subprocess.PIPE, stdout=subprocess.PIPE)
+        self.site, self.count, self.unread, self.session = site, 0, b"", {}
+        self.target = self.call("Target.createTarget", url="about:blank")
+        self.session = self.call("Target.attachToTarget", flatten=True, **self.target)
+
+    def call(self, method, **params):
+        self.count += 1
+        command = {"id": self.count, "method": method, "params": params, **self.session}
+        self.process.stdin.write(json.dumps(command).encode() + b"\0")
+        self.process.stdin.flush()
+        while True:
+            while b"\0" not in self.unread:
+                self.unread += self.process.stdout.read1() or sys.exit("Chromium has stopped")
+            text, self.unread = self.unread.split(b"\0", 1)
+            reply = json.loads(text)
+            if reply.get("id") == self.count:
+                return reply.get("result", {})
+
+    def run(self, script):
+        reply = self.call("Runtime.evaluate", expression=script, returnByValue=True)
+        return reply.get("result", {}).get("value")
+
+    def wait_for(self, script):
+        for _ in range(1200):
+            if value := self.run(script):
+                return value
+            time.sleep(0.05)
+        sys.exit(f"never true: {script}")
+
+    def visit(self, query):
+        """Loads the page afresh, as the address bar does."""
+        self.run("window.isOld = true")
+        self.call("Page.navigate", url=self.site + query)
+        self.wait_for("!window.isOld && !!document.querySelector('.oven-panel')")
+
+    def resume(self, number, progress):
+        """Opens an oven, with this progress saved for it and nothing for any other."""
+        self.run(f"localStorage.bakery = {json.dumps(json.dumps({'ovens': [[number, progress]]}))}")
+        self.visit(f"?oven={number}")
+
+
+@contextlib.contextmanager
+def open_tab():
+    names = [os.environ.get("CHROME"), os.environ.get("CHROME_PATH"), "chromium", "google-chrome"]
+    chromium = next(filter(None, map(shutil.which, filter(None, names))), None)
+    if chromium is None:
+        with open(os.environ["SKIP_FILE"], "w") as reason:
+            reason.write("there's no Chromium")
+        sys.exit()
+    site = functools.partial(Site, directory=os.environ["SITE"])
+    server = http.server.ThreadingHTTPServer(("127.0.0.1", 0), site)
+    threading.Thread(target=server.serve_forever, daemon=True).start()
+    with tempfile.TemporaryDirectory(ignore_cleanup_errors=True) as profile:
+        flags = ["--headless", "--no-sandbox", "--remote-debugging-pipe", f"--user-data-dir={profile}"]
+        tab = Tab([chromium] + flags, f"http://127.0.0.1:{server.server_port}/")
+        try:
+            tab.visit("")
+            yield tab
+        finally:
+            tab.process.terminate()
+            tab.process.wait()
