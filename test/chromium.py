@@ -12,6 +12,7 @@ import threading
 import time
 
 MOVES = {"L": "load_left", "R": "load_right", "V": "lever", "P": "pull"}
+LABELS = {"load_left": "Load left", "load_right": "Load right", "lever": "Work lever", "pull": "Pull a loaf"}
 
 
 def spell(letters):
@@ -47,6 +48,7 @@ class Tab:
 
     def run(self, script):
         reply = self.call("Runtime.evaluate", expression=script, returnByValue=True)
+        assert "exceptionDetails" not in reply, reply
         return reply.get("result", {}).get("value")
 
     def wait_for(self, script):
@@ -66,6 +68,38 @@ class Tab:
         """Opens an oven, with this progress saved for it and nothing for any other."""
         self.run(f"localStorage.bakery = {json.dumps(json.dumps({'ovens': [[number, progress]]}))}")
         self.visit(f"?oven={number}")
+
+    def text(self, selector):
+        found = f"[...document.querySelectorAll({json.dumps(selector)})]"
+        return self.run(f"{found}.map(each => each.textContent).join(' ')")
+
+    def click(self, label):
+        """Scrolls up or down to a button, and clicks whatever lies on top at its middle."""
+        x, y = self.run(f"""(() => {{
+            const button = [...document.querySelectorAll('button')]
+                .find(each => (each.ariaLabel ?? each.textContent) == {json.dumps(label)})
+            scrollBy(0, button.getBoundingClientRect().y - innerHeight / 2)
+            const box = button.getBoundingClientRect()
+            return [box.x + box.width / 2, box.y + box.height / 2]
+        }})()""")
+        for kind in ["mousePressed", "mouseReleased"]:
+            self.call("Input.dispatchMouseEvent", type=kind, x=x, y=y, button="left", clickCount=1)
+        self.settle()
+
+    def settle(self):
+        """Waits for the page to be drawn, and skips to the end of each animation that has one."""
+        self.call("Runtime.evaluate", expression="new Promise(requestAnimationFrame)", awaitPromise=True)
+        self.run("""document.getAnimations()
+            .filter(each => each.effect.getTiming().iterations < Infinity)
+            .forEach(each => each.finish())""")
+
+    def play(self, letters):
+        for move in spell(letters):
+            self.click(LABELS[move])
+
+    def match_first_oven(self):
+        for label in ["Left rack", "Left holds 3", "Right chute", "Right holds 2", "This is the oven"]:
+            self.click(label)
 
 
 @contextlib.contextmanager

@@ -1,5 +1,8 @@
-import test_tabs { css, wait }
-import ./helpers { fit, match_first_oven, open_bakery, play }
+import test_tabs { BrowserTab, css, open_blank_tab, wait }
+import ./helpers {
+  backwards_recipe, first_recipe, fit, match_first_oven, open_bakery, play, shown_advice, stars,
+}
+import ./rules/oven { spell }
 import ./rules/puzzles
 import ./words
 
@@ -94,6 +97,47 @@ test "nothing spills out of its panel or its button, on any screen, from 320 wid
     spilling = boxes.filter(box => tab.count(css(box)) > 0 and tab.overflows_horizontally(css(box)))
     expect (width, spilling) == (width, [])
   }
+}
+
+fn open_touch_screen(number: Int, width: Int, height: Int) -> BrowserTab {
+  tab = open_blank_tab()
+  tab.add_touch_screen()
+  tab.resize(width, height)
+  tab.store(:local, "muted", "true")
+  tab.visit("/?oven={number}")
+  tab
+}
+
+fn covers_oven(tab: BrowserTab, panel: Str) -> Bool {
+  cover = tab.bounding_box(css(panel))
+  tab.bounding_boxes(css(".bakehouse, .moves button")).any(box => box.overlaps(cover))
+}
+
+fn tap_beside_ticket(tab: BrowserTab, letters: Str) {
+  for move in spell(letters) {
+    expect not covers_oven(tab, ".ticket")
+    tab.tap(words.move_name(move))
+  }
+
+  expect not covers_oven(tab, ".ticket")
+}
+
+test "both trays can be tapped out on a sideways phone and on a tablet" {
+  set_time_limit(120s)
+  (width, height) = each((844, 390), (834, 1194))
+  tab = open_touch_screen(1, width, height)
+  match_first_oven(tab)
+  tap_beside_ticket(tab, first_recipe)
+  expect tab.texts(css(".count strong")) == ["9 moves"] and stars(tab) == [true, true, true]
+  tab.tap("Now backwards")
+  tap_beside_ticket(tab, backwards_recipe)
+  expect shown_advice(tab) == "Delivered backwards, in par!"
+}
+
+test "the notebook is clear of the oven on a tablet" {
+  set_time_limit(120s)
+  (width, height) = each((700, 900), (1130, 800))
+  expect not covers_oven(open_touch_screen(10, width, height), ".notebook")
 }
 
 test "the player is told of a save that can't be read, before a move replaces it" {

@@ -2,7 +2,7 @@
 import json
 import test_tabs { BrowserTab, css }
 import ./helpers {
-  assemble, first_recipe, match_first_oven, open_bakery, play, report, shown_advice, stars,
+  assemble, backwards_recipe, first_recipe, match_first_oven, open_bakery, play, report, shown_advice, stars,
 }
 import ./rules/blueprint { Blueprint, chute, rack, turntable }
 import ./rules/oven { spell }
@@ -10,9 +10,6 @@ import ./rules/puzzles
 import ./words
 
 with test_tabs
-
-// One of the shortest ways to fill the first oven's order backwards.
-const backwards_recipe = "LRL PP LP VP"
 
 fn open_receipt(number: Int, model: Blueprint, recipe: Str) -> BrowserTab {
   tab = open_bakery(address: "/?oven={number}")

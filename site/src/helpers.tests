@@ -45,6 +45,9 @@ pub fn match_first_oven(tab: BrowserTab) {
 // One of the shortest ways to fill the first oven's order, which is for B, D, A and C.
 pub const first_recipe = "LLRP LPP VP"
 
+// One of the shortest ways to fill the first oven's order backwards.
+pub const backwards_recipe = "LRL PP LP VP"
+
 // Another tab takes these steps while this one is frozen, or is waiting behind the Back button. So
 // this one hears only how they ended. Returns the other tab.
 pub fn sleep_through(tab: BrowserTab, steps: fn(BrowserTab)) -> BrowserTab {
