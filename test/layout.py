@@ -1,6 +1,52 @@
 #!/usr/bin/env python3
-"""Checks the built page's layout with the browser's font enlarged, which a page test can't do."""
-from chromium import open_tab
+"""Checks the built page's layout, with touch and a mouse, and with the browser's font enlarged.
+
+A page test can't change the font, so this drives Chromium itself. It tries each side of every limit
+in the style sheets, where a layout is tightest, and some widths between. With --every-width it tries
+them all, which takes some minutes.
+"""
+import collections
+import concurrent.futures
+import pathlib
+import sys
+
+from chromium import open_tab, spell
+
+FAULTS = (pathlib.Path(__file__).parent / "layout_faults.js").read_text()
+IS_EVERY_WIDTH = "--every-width" in sys.argv
+FONTS = [16, 17, 18, 19, 20] if IS_EVERY_WIDTH else [16, 20]
+WIDTHS = range(320, 2201, 1 if IS_EVERY_WIDTH else 94)
+
+# The oven's width follows the window's height, so the widths take these in turn.
+HEIGHTS = [390, 768, 1194]
+
+
+def study(letters, mechanism=None):
+    part = {"kind": "turntable", "capacity": 4}
+    draft = {"mechanism": mechanism, "left": part, "middle": part, "right": part} if mechanism else {}
+    return {"study": {"current": {"moves": spell(letters)}, "draft": draft}}
+
+
+def delivery(letters):
+    return {"study": {"is_matched": True}, "delivery": {"attempts": spell(letters)}}
+
+
+DELIVERED = delivery("LLRV LLVR VPVP VPPV VPP")
+
+# Each has a name, an oven, its saved progress, and the buttons to press and moves to play there.
+SCREENS = [
+    ("a new study", 1, {}, [], ""),
+    ("a wrong model", 10, study("LLRVPRRRRVVP", "rocker"), ["Suggest an experiment"], ""),
+    ("a stranger's study", 999_999_999, study("LRV", "right_trapdoor"), ["Suggest an experiment"], ""),
+    ("the longest suggestion", 6, study("LPLLLVPRRPRRVVP LLVV PPPPPP" + "RP" * 15), ["Suggest an experiment"], ""),
+    ("a revealed piece", 10, {}, ["Reveal a piece", "Ask her"], ""),
+    ("a fussy tray", 10, delivery("LLRV"), ["Hint"], ""),
+    ("a spoiled tray", 9, delivery("L" + "V" * 120 + "P"), [], ""),
+    ("a receipt", 10, DELIVERED, [], ""),
+    ("a receipt with no backwards tray", 11, delivery("RLRL VLPV PPPP"), [], ""),
+    ("the backwards tray", 10, DELIVERED, ["Now backwards"], "LL"),
+    ("the backwards receipt", 10, DELIVERED, ["Now backwards"], "VV LLLRR VVRP VVPPP VVPP"),
+]
 
 
 def set_font(tab, pixels):
@@ -8,8 +54,9 @@ def set_font(tab, pixels):
     assert tab.run("getComputedStyle(document.documentElement).fontSize") == f"{pixels}px"
 
 
-def resize(tab, width, height):
-    tab.call("Emulation.setDeviceMetricsOverride", width=width, height=height, deviceScaleFactor=1, mobile=False)
+def resize(tab, width, height, is_touch=False):
+    """A window with a mouse has a scroll bar, which takes some of its width."""
+    tab.call("Emulation.setDeviceMetricsOverride", width=width, height=height, deviceScaleFactor=1, mobile=is_touch)
 
 
 def check_both_trays(tab):
@@ -30,6 +77,41 @@ def check_small_phone(tab):
     assert tab.run("document.documentElement.scrollWidth <= document.documentElement.clientWidth")
 
 
+def faults_on(device):
+    """Returns a line for each fault on any screen, with the widths that have it."""
+    font, is_touch = device
+    found = collections.defaultdict(list)
+    with open_tab() as tab:
+        set_font(tab, font)
+        tab.call("Emulation.setTouchEmulationEnabled", enabled=is_touch)
+        assert tab.run("matchMedia('(pointer: coarse)').matches") == is_touch
+        for screen, number, progress, labels, letters in SCREENS:
+            resize(tab, 1920, 1080, is_touch)
+            tab.resume(number, progress)
+            tab.settle()
+            for label in labels:
+                tab.click(label)
+            tab.play(letters)
+            limits = tab.run(f"{FAULTS}; holdArrivals(); widthsAtLimits()")
+            assert limits
+            for turn, width in enumerate(sorted({*WIDTHS, *(limit for limit in limits if limit >= 320)})):
+                resize(tab, width, HEIGHTS[turn % len(HEIGHTS)], is_touch)
+                for fault in tab.run("layoutFaultsWhileArriving()"):
+                    found[screen, fault].append(width)
+    return [
+        f"{'touch' if is_touch else 'mouse'}, font {font}, {screen}: {fault}, at {widths}"
+        for (screen, fault), widths in found.items()
+    ]
+
+
+def check_every_screen():
+    devices = [(font, is_touch) for font in FONTS for is_touch in [False, True]]
+    with concurrent.futures.ThreadPoolExecutor(4) as pool:
+        faults = [line for lines in pool.map(faults_on, devices) for line in lines]
+    assert not faults, "\n".join([f"{len(faults)} faults:"] + faults)
+
+
+check_every_screen()
 with open_tab() as tab:
     set_font(tab, 20)
     check_both_trays(tab)
