@@ -13,7 +13,7 @@ It's written in Stet, whose pages are experimental. It has been tried only in Ch
     stet run --watch    # serves it at http://127.0.0.1:8080
     stet prove          # proves the claims
     stet test           # runs the tests, a few of them in Chromium
-    stet test --scripts # also times the built page, which needs Python
+    stet test --scripts # also times and measures the built page, which needs Python
     stet release        # writes the site to site/dist
 
 ## The rules
@@ -31,6 +31,7 @@ SPEC.md leaves the details open, and these are the choices made here.
 - All the ovens share one **save**. If any of it can't be read, the page says so, and playing on starts every oven afresh. The old text is then kept in the browser's storage, as `bakery.unread`.
 - There's **no server**, and there won't be one. The oven is worked out in the browser from its number, so a determined player can look behind the wall.
 - An **address** whose `oven` isn't a number from 1 to 999,999,999 opens the oven that a plain address would. The page says that there's no such oven, until the player goes to another.
+- The **layout** fits every width from 320 pixels, with touch or a mouse, and with a browser font of 16 to 20 pixels. No panel covers another, nothing spills out of its panel, and the page doesn't scroll sideways. So the whole oven and its four buttons can always be seen and pressed, by scrolling up or down at most.
 
 **Suggestions**
 
@@ -113,7 +114,8 @@ It's only tested that every change to the save goes through these rules. A save 
 - That the notebook scrolls to the right line, and that an address which names no oven is reported.
 - That making up an order always ends, and gives a shuffled tray with the right number of fussy loaves. That the solver ends, and that following the hints always fills the order.
 - That the notebook's move numbers agree with each loaf's brownness, and that it lists just the loaves that were raked out.
-- That a tab which has slept shows no stale hint, and that nothing done at one oven shows at another. That a damaged save is reported, and one that's edited by hand doesn't break the page. That each screen fits a window from 320 pixels wide.
+- That a tab which has slept shows no stale hint, and that nothing done at one oven shows at another. That a damaged save is reported, and one that's edited by hand doesn't break the page.
+- That the layout fits. test/layout.py measures every panel of 13 screens in the built page, with touch and a mouse and fonts of 16 and 20 pixels, on each side of every limit in the style sheets and at some widths between. Touch and fonts are emulated, and no real phone has been tried.
 - That the page hands the rules the right oven and order, and all that it shows and saves. Every lesson is played to three stars. Animations and the loaves' outlines were checked by eye. Sounds are played in a test, but nobody has listened to them.
 
 A few things are also checked as the game runs, and would stop that one action with a panic: that a random bake brings out its whole tray, that the baker finds a batch to show up a wrong model, and that a hint finds a way.

@@ -42,14 +42,14 @@ h2, h3 { font-family: var(--font-heading); }
 
 .study {
   display: grid;
-  grid-template-columns: minmax(0, 1.38fr) minmax(15rem, 0.6fr) minmax(24rem, 1fr);
+  grid-template-columns: minmax(0, 1.38fr) minmax(15rem, 0.6fr) minmax(25rem, 1fr);
   gap: 1.25rem;
 }
 
 /* The oven grows with the window's height, as far as leaves its buttons in view. */
 .delivery {
   display: grid;
-  grid-template-columns: minmax(0, max(34rem, (100dvh - 14rem) * 1.27)) minmax(23rem, 32rem);
+  grid-template-columns: minmax(22rem, max(34rem, (100dvh - 14rem) * 1.27)) minmax(23rem, 32rem);
   justify-content: center;
   gap: 2rem;
 }
@@ -62,17 +62,18 @@ h2, h3 { font-family: var(--font-heading); }
 /* In their usual corner, toasts would cover the buttons that raise them. */
 .toasts { --toasts-inset: 2.75rem 1rem auto auto; }
 
-@media (max-width: 1100px) {
+/* The panels are sized by the browser's font, so the limits here and in their own styles are too. */
+@media (max-width: 68.75em) {
   .top-bar p { display: none; }
   .study { grid-template-columns: minmax(0, 1fr) 16rem; }
   .study > :last-child { grid-column: 1 / -1; }
 }
 
-@media (max-width: 820px) {
+@media (max-width: 51.25em) {
   .delivery { grid-template-columns: minmax(0, 1fr); gap: 1rem; }
 }
 
-@media (max-width: 680px) {
+@media (max-width: 42.5em) {
   .study { grid-template-columns: minmax(0, 1fr); gap: 1rem; }
   .story { margin-bottom: 0.4rem; font-size: 0.9rem; }
 }

@@ -4,6 +4,7 @@ import functools
 import http.server
 import json
 import os
+import select
 import shutil
 import subprocess
 import sys
@@ -40,14 +41,15 @@ class Tab:
         self.process.stdin.flush()
         while True:
             while b"\0" not in self.unread:
-                self.unread += self.process.stdout.read1() or sys.exit("Chromium has stopped")
+                assert select.select([self.process.stdout], [], [], 300)[0], f"no answer to {method}"
+                self.unread += os.read(self.process.stdout.fileno(), 65536) or sys.exit("Chromium has stopped")
             text, self.unread = self.unread.split(b"\0", 1)
             reply = json.loads(text)
             if reply.get("id") == self.count:
                 return reply.get("result", {})
 
     def run(self, script):
-        reply = self.call("Runtime.evaluate", expression=script, returnByValue=True)
+        reply = self.call("Runtime.evaluate", expression=script, returnByValue=True, awaitPromise=True)
         assert "exceptionDetails" not in reply, reply
         return reply.get("result", {}).get("value")
 
@@ -64,9 +66,12 @@ class Tab:
         self.call("Page.navigate", url=self.site + query)
         self.wait_for("!window.isOld && !!document.querySelector('.oven-panel')")
 
-    def resume(self, number, progress):
-        """Opens an oven, with this progress saved for it and nothing for any other."""
+    def save(self, number, progress):
+        """Saves this progress for one oven, and nothing for any other."""
         self.run(f"localStorage.bakery = {json.dumps(json.dumps({'ovens': [[number, progress]]}))}")
+
+    def resume(self, number, progress):
+        self.save(number, progress)
         self.visit(f"?oven={number}")
 
     def text(self, selector):
@@ -88,7 +93,7 @@ class Tab:
 
     def settle(self):
         """Waits for the page to be drawn, and skips to the end of each animation that has one."""
-        self.call("Runtime.evaluate", expression="new Promise(requestAnimationFrame)", awaitPromise=True)
+        self.run("new Promise(requestAnimationFrame)")
         self.run("""document.getAnimations()
             .filter(each => each.effect.getTiming().iterations < Infinity)
             .forEach(each => each.finish())""")

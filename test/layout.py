@@ -3,19 +3,19 @@
 
 A page test can't change the font, so this drives Chromium itself. It tries each side of every limit
 in the style sheets, where a layout is tightest, and some widths between. With --every-width it tries
-them all, which takes some minutes.
+them all, with each font from 16 to 20, which takes about twenty minutes.
 """
-import collections
 import concurrent.futures
+import json
 import pathlib
 import sys
 
-from chromium import open_tab, spell
+from chromium import LABELS, open_tab, spell
 
 FAULTS = (pathlib.Path(__file__).parent / "layout_faults.js").read_text()
 IS_EVERY_WIDTH = "--every-width" in sys.argv
 FONTS = [16, 17, 18, 19, 20] if IS_EVERY_WIDTH else [16, 20]
-WIDTHS = range(320, 2201, 1 if IS_EVERY_WIDTH else 94)
+WIDTHS = list(range(320, 2201, 1 if IS_EVERY_WIDTH else 47))
 
 # The oven's width follows the window's height, so the widths take these in turn.
 HEIGHTS = [390, 768, 1194]
@@ -36,7 +36,7 @@ DELIVERED = delivery("LLRV LLVR VPVP VPPV VPP")
 # Each has a name, an oven, its saved progress, and the buttons to press and moves to play there.
 SCREENS = [
     ("a new study", 1, {}, [], ""),
-    ("a wrong model", 10, study("LLRVPRRRRVVP", "rocker"), ["Suggest an experiment"], ""),
+    ("a wrong model", 10, study("LLRVPRRRRVVP", "left_trapdoor"), ["Suggest an experiment"], ""),
     ("a stranger's study", 999_999_999, study("LRV", "right_trapdoor"), ["Suggest an experiment"], ""),
     ("the longest suggestion", 6, study("LPLLLVPRRPRRVVP LLVV PPPPPP" + "RP" * 15), ["Suggest an experiment"], ""),
     ("a revealed piece", 10, {}, ["Reveal a piece", "Ask her"], ""),
@@ -46,6 +46,8 @@ SCREENS = [
     ("a receipt with no backwards tray", 11, delivery("RLRL VLPV PPPP"), [], ""),
     ("the backwards tray", 10, DELIVERED, ["Now backwards"], "LL"),
     ("the backwards receipt", 10, DELIVERED, ["Now backwards"], "VV LLLRR VVRP VVPPP VVPP"),
+    ("the list of ovens", 1, {}, ["Ovens"], ""),
+    ("how to play", 1, {}, ["How to play"], ""),
 ]
 
 
@@ -80,28 +82,21 @@ def check_small_phone(tab):
 def faults_on(device):
     """Returns a line for each fault on any screen, with the widths that have it."""
     font, is_touch = device
-    found = collections.defaultdict(list)
+    name, lines = f"{'touch' if is_touch else 'mouse'}, font {font}", []
     with open_tab() as tab:
+        tab.call("Page.enable")
+        tab.call("Page.addScriptToEvaluateOnNewDocument", source=FAULTS)
+        resize(tab, 1280, 800, is_touch)
+        tab.visit("")
         set_font(tab, font)
         tab.call("Emulation.setTouchEmulationEnabled", enabled=is_touch)
         assert tab.run("matchMedia('(pointer: coarse)').matches") == is_touch
         for screen, number, progress, labels, letters in SCREENS:
-            resize(tab, 1920, 1080, is_touch)
-            tab.resume(number, progress)
-            tab.settle()
-            for label in labels:
-                tab.click(label)
-            tab.play(letters)
-            limits = tab.run(f"{FAULTS}; holdArrivals(); widthsAtLimits()")
-            assert limits
-            for turn, width in enumerate(sorted({*WIDTHS, *(limit for limit in limits if limit >= 320)})):
-                resize(tab, width, HEIGHTS[turn % len(HEIGHTS)], is_touch)
-                for fault in tab.run("layoutFaultsWhileArriving()"):
-                    found[screen, fault].append(width)
-    return [
-        f"{'touch' if is_touch else 'mouse'}, font {font}, {screen}: {fault}, at {widths}"
-        for (screen, fault), widths in found.items()
-    ]
+            tab.save(number, progress)
+            presses = labels + [LABELS[move] for move in spell(letters)]
+            found = tab.run(f"faultsAtWidths(...{json.dumps([number, presses, WIDTHS, HEIGHTS])})")
+            lines += [f"{name}, {screen}: {fault}, at {widths}" for fault, widths in found.items()]
+    return lines
 
 
 def check_every_screen():

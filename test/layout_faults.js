@@ -15,6 +15,7 @@ function layoutFaults() {
 
   const page = document.documentElement
   if (page.scrollWidth > page.clientWidth) faults.add("the page scrolls sideways")
+  if (all("dialog").some(each => each.scrollWidth > each.clientWidth)) faults.add("a dialog scrolls sideways")
   if (box(all(".bakehouse")[0]).width < 280) faults.add("the oven is too small to read")
 
   const expectApart = elements => elements.forEach((a, index) => {
@@ -63,11 +64,11 @@ function layoutFaultsWhileArriving() {
   return atEnd.concat(atStart.filter(fault => !atEnd.includes(fault)).map(fault => `${fault}, as it arrives`))
 }
 
-// Plays each animation from the start again, and holds it there.
+// Holds the panels' animations at their start. Dialogs and toasts float, so theirs are skipped.
 function holdArrivals() {
   const main = document.querySelector("main")
   main.style.display = "none"
-  main.getBoundingClientRect()
+  for (const each of document.getAnimations()) each.finish()
   main.style.display = ""
   for (const each of document.getAnimations()) each.pause()
 }
@@ -79,4 +80,32 @@ function widthsAtLimits() {
   return [...rules.matchAll(/@media [^{]*width[^{\d]*([\d.]+)(px|r?em)/g)]
     .map(([, size, unit]) => Math.floor(size * (unit == "px" ? 1 : em)))
     .flatMap(limit => [limit, limit + 1])
+}
+
+// Opens an oven, presses some buttons, and returns each fault with the widths that have it. The page
+// is in a frame, since Chromium now and then hangs if its window is resized thousands of times.
+async function faultsAtWidths(number, labels, widths, heights) {
+  const frame = Object.assign(document.createElement("iframe"), { src: `?oven=${number}`, width: 1280 })
+  frame.style.cssText = "position: fixed; inset: 0; max-width: none; border: 0"
+  document.documentElement.append(frame)
+  const drawn = () => new Promise(done => setTimeout(done, 20))
+  while (!frame.contentDocument?.querySelector(".oven-panel")) await drawn()
+  const inside = frame.contentWindow
+  for (const label of labels) {
+    [...inside.document.querySelectorAll("button")].find(each => (each.ariaLabel ?? each.textContent) == label).click()
+    await drawn()
+  }
+
+  inside.holdArrivals()
+  const limits = inside.widthsAtLimits().filter(limit => limit >= widths[0])
+  if (limits.length == 0) throw new Error("no limits were found in the style sheets")
+  const found = {}
+  for (const [turn, width] of [...new Set([...widths, ...limits])].sort((a, b) => a - b).entries()) {
+    Object.assign(frame, { width, height: heights[turn % heights.length] })
+    if (inside.innerWidth != width) throw new Error(`the frame is ${inside.innerWidth} wide, not ${width}`)
+    for (const fault of inside.layoutFaultsWhileArriving()) (found[fault] ??= []).push(width)
+  }
+
+  frame.remove()
+  return found
 }

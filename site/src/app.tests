@@ -66,9 +66,8 @@ type Screen = study | delivery | receipt | backwards | backwards_receipt | oven_
 // Each layout is tightest at its least width, which is one more than a style sheet's max-width.
 const tight_widths = [320, 360, 441, 561, 681, 821, 1101]
 
-// The oven's panel isn't here, since on a phone its picture is meant to reach into the margins.
 const boxes: List<Text> = [
-  "html", ".top-bar", ".paper", ".wishes li", ".workbench", "dialog", "button", "a",
+  "html", ".top-bar", ".oven-panel", ".paper", ".wishes li", ".workbench", "dialog", "button", "a",
 ]
 
 test "nothing spills out of its panel or its button, on any screen, from 320 wide" {

@@ -1,6 +1,7 @@
 .oven-list { width: 48rem; max-width: calc(100vw - 1.5rem); }
 
 header, footer { display: flex; flex-wrap: wrap; align-items: center; justify-content: space-between; gap: 0.5rem; }
+footer button { max-width: 100%; height: auto; white-space: normal; }
 h2 { margin: 0; font-size: 1.4rem; }
 
 ol { display: grid; grid-template-columns: repeat(auto-fill, minmax(8rem, 1fr)); gap: 0.6rem; margin: 1rem 0; padding: 0; list-style: none; }

@@ -1,4 +1,5 @@
-.oven-panel { display: grid; gap: 0.6rem; align-content: start; }
+/* What's in a container can't widen it, so the panel always keeps to its column. */
+.oven-panel { container-type: inline-size; display: grid; grid-template-columns: minmax(0, 1fr); gap: 0.6rem; align-content: start; }
 
 .report {
   min-height: 1.5em;
@@ -22,8 +23,13 @@
 
 .moves button:hover:enabled { border-color: var(--brass); background: #553a23; }
 
-@media (max-width: 560px) {
-  .oven-panel > :global(svg) { width: calc(100% + 1.2rem); max-width: none; margin-inline: -0.6rem; }
+/* On a phone, the picture reaches into the page's margins. */
+@media (max-width: 35em) {
+  .oven-panel { margin-inline: -0.6rem; }
+  .report, .moves { margin-inline: 0.6rem; }
+}
+
+@container (max-width: 32em) {
   .report { min-height: 2.5em; font-size: 0.95rem; }
-  .moves button { flex-direction: column; gap: 0.1rem; height: auto; padding: 0.4rem 0; font-size: 0.8rem; }
+  .moves button { flex-direction: column; gap: 0.1rem; height: auto; padding: 0.4rem 0; font-size: 0.8rem; white-space: normal; }
 }

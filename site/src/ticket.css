@@ -9,6 +9,7 @@ ol { margin: 0; padding: 0; list-style: none; }
 .wishes li {
   position: relative;
   display: grid;
+  grid-template-columns: minmax(0, 1fr);
   flex: 1 1 0;
   place-items: center;
   gap: 0.3rem;
@@ -20,6 +21,7 @@ ol { margin: 0; padding: 0; list-style: none; }
   font-size: clamp(1rem, 4.4vw, 1.6rem);
 }
 
+.wishes li > :global(svg) { max-width: 100%; }
 .wishes li[aria-current] { border: 2px solid #b9791a; background: #fff9ec; }
 .wishes .is-met { border: 2px solid #2f6f3a; background: #e3eccb; --stamp: #2f6f3a; }
 .wishes .is-missed { border: 2px solid #b02a10; background: #f6d5c3; --stamp: #b02a10; }
@@ -56,15 +58,21 @@ strong.shade { color: #8f2f12; }
 .buttons > * { flex: 1; min-height: 2.6rem; padding-inline: 0.4rem; }
 .buttons .one-way { min-height: 0; margin: 0; font-size: 0.85rem; text-align: center; color: #6b5440; }
 
-@media (max-width: 359px) {
+@media (max-width: 22.45em) {
   .ticket { padding-inline: 0.5rem; }
   .wishes { gap: 0.2rem; }
 }
 
-@media (prefers-reduced-motion: no-preference) {
-  .ticket { animation: arrive 0.7s 0.6s ease-out backwards; }
-  .is-delivered, .stamp { animation: stamp 0.3s 0.3s ease-in backwards; }
+@media (max-width: 19.95em) {
+  .wishes { display: grid; grid-template-columns: repeat(3, 1fr); gap: 0.7rem 0.3rem; }
 }
 
-@keyframes arrive { from { opacity: 0; translate: 0 -2rem; rotate: -3deg; } }
+/* The ticket and its banner grow into their places, so they never reach over anything else. */
+@media (prefers-reduced-motion: no-preference) {
+  .ticket { animation: arrive 0.7s 0.6s ease-out backwards; }
+  .is-delivered { animation: arrive 0.3s 0.3s ease-in backwards; }
+  .stamp { animation: stamp 0.3s 0.3s ease-in backwards; }
+}
+
+@keyframes arrive { from { opacity: 0; scale: 0.9; } }
 @keyframes stamp { from { opacity: 0; scale: 1.25; } }

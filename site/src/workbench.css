@@ -19,7 +19,7 @@ h3 { margin: 0; font-size: 1.15rem; }
 .name { flex: none; width: 3rem; font-weight: 700; }
 .holds { color: #b4cfea; }
 
-.options { display: flex; flex: 1; gap: 3px; }
+.options { display: flex; flex: 1; flex-wrap: wrap; gap: 3px; }
 .capacities { flex: none; }
 .mechanisms { display: grid; grid-template-columns: repeat(3, 1fr); }
 
@@ -61,17 +61,24 @@ h3 { margin: 0; font-size: 1.15rem; }
   .options button { min-height: 2.5rem; }
 }
 
-@media (max-width: 440px) {
+@media (max-width: 27.5em) {
   .workbench { padding-inline: 0.6rem; }
   .chooser { font-size: 0.75rem; }
   .holds { display: none; }
   .options button { padding: 0 0.15rem; }
 }
 
-@media (max-width: 359px) {
+@media (max-width: 22.45em) {
   .chooser { gap: 0.25rem; }
   .name { width: 2.6rem; }
   .explanation { margin-left: 2.85rem; }
   .mechanisms { grid-template-columns: repeat(2, 1fr); }
   .options button { min-width: 1.6rem; }
+}
+
+/* With a large font on a small phone, a part's size goes under its kind. */
+@media (max-width: 19.95em) {
+  .chooser { display: grid; grid-template-columns: auto 1fr; }
+  .holds { display: block; }
+  .options button { white-space: normal; }
 }

@@ -15,9 +15,10 @@ text { font: 700 18px var(--font-heading); text-anchor: middle; fill: #301604; }
 .flight { pointer-events: none; }
 .vanishes { opacity: 0; }
 
-@media (max-width: 560px) {
-  .timer > *, .brownness { scale: 1.25; transform-box: fill-box; transform-origin: center; }
-}
+/* The numbers are drawn larger in a small picture: on a phone, or in a narrow column. */
+.timer > *, .brownness { transform-box: fill-box; transform-origin: center; }
+@media (max-width: 560px) { .timer > *, .brownness { scale: 1.25; } }
+@container (max-width: 440px) { .timer > *, .brownness { scale: 1.25; } }
 
 @media (prefers-reduced-motion: no-preference) {
   .route { animation: travel var(--move-time) ease-in-out; }
