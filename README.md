@@ -31,6 +31,7 @@ SPEC.md leaves the details open, and these are the choices made here.
 - All the ovens share one **save**. If any of it can't be read, the page says so, and playing on starts every oven afresh. The old text is then kept in the browser's storage, as `bakery.unread`.
 - There's **no server**, and there won't be one. The oven is worked out in the browser from its number, so a determined player can look behind the wall.
 - An **address** whose `oven` isn't a number from 1 to 999,999,999 opens the oven that a plain address would. The page says that there's no such oven, until the player goes to another.
+- The open oven's **label**, for screen readers, gives its parts, each loaf inside with the brownness on its tag, the compartment that the exit is open to, and the side that a rocker's next swing takes from. So does the model's, once it runs. A walled oven's label never changes.
 - The **layout** fits every width from 320 pixels, with touch or a mouse, and with a browser font of 16 to 20 pixels. No panel covers another, nothing spills out of its panel, and the page doesn't scroll sideways. So the whole oven and its four buttons can always be seen and pressed, by scrolling up or down at most.
 
 **Suggestions**
@@ -111,6 +112,7 @@ It's only tested that every change to the save goes through these rules. A save 
 - That a suggestion is the one that the rules choose, against a slow model that tries every list of up to five steps. That its steps are ticked off, that "Run it" saves what pressing them would, that it costs no star, and that it's taken down when it should be. The labels for screen readers are read back, but no screen reader has been tried.
 - That a suggestion comes within a second with 500 lines of notes. test/speed.py times four hard games in the built page, and the slowest takes a tenth to a quarter of that.
 - **That nothing done on the backwards tray changes the save or a star.** game.stet's `change` sends it all to a scratch copy, and the save is compared after generated presses. The prover can't read a claim about that var. That the tray ends when it should, that its receipt is right about par, and that the focus follows it.
+- That the labels of the open oven and the model say what their pictures show, at every move of every lesson's order.
 - That the notebook scrolls to the right line, and that an address which names no oven is reported.
 - That making up an order always ends, and gives a shuffled tray with the right number of fussy loaves. That the solver ends, and that following the hints always fills the order.
 - That the notebook's move numbers agree with each loaf's brownness, and that it lists just the loaves that were raked out.

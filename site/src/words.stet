@@ -109,11 +109,18 @@ pub fn describe(draft: Draft, running: Oven?) -> Text {
     if not draft.mechanism.has_bay(bay) { continue }
     text.add(" {bay_name(bay)}: {draft.part(bay).map(part => part_name(part)) else "no part yet"}")
     if running is some(working) and working.compartment(bay).next() is some(next) {
-      held = working.compartment(bay).loaves.map(mark => letter(mark))
-      text.add(", with {held.join(" ")}, and {letter(next)} next")
+      loaves = working.compartment(bay).loaves
+      held = loaves.map(mark => "{letter(mark)} at brownness {working.brownness[mark]}")
+      text.add(", with {held.join(", ")}, and {letter(next)} next")
     }
 
     text.add(".")
+  }
+
+  oven = running else return text
+  text.add(" The exit is open to the {oven.outlet().name}.")
+  if draft.mechanism == :rocker and oven.shunt() is some(way) {
+    text.add(" The next swing takes from the {way.from.name}.")
   }
 
   text

@@ -14,7 +14,7 @@ test "the model is drawn from the parts that are chosen, and is kept" {
   expect tab.count(css(".model .in-right .rack .slot")) == 2
   expect tab.texts(css(".workbench [aria-pressed=true]")) == ["Flap", "Chute", "3", "Rack", "2"]
   expect tab.attribute(css(".model"), "aria-label")
-    == "Flap. Left: a chute that holds 3. Right: a rack that holds 2."
+    == "Flap. Left: a chute that holds 3. Right: a rack that holds 2. The exit is open to the left."
 }
 
 test "the rocker's arrow and the trapdoor's way out follow the model as it runs" {
