@@ -1,5 +1,5 @@
 #!/usr/bin/env python3
-"""Asks the built page for a suggestion, with 500 lines of notes, and expects it within a second.
+"""Asks the built page for a suggestion or a hint after 500 moves, and expects it within a second.
 
 A page test's clock is simulated, so this drives Chromium itself. It counts the page's processor
 time, which a busy machine doesn't add to.
@@ -21,6 +21,12 @@ GAMES = [
     ("the deepest search", 224, ["V" * 406] + DEEPEST, 9),
 ]
 
+# Each has an oven, the moves of its delivery, and how many the hint should say to undo.
+IDLE_DELIVERIES = [
+    (9, "R" + "V" * 500, 501),
+    (85148, "R" + "V" * 500, 499),
+]
+
 
 def seconds_worked(tab):
     metrics = tab.call("Performance.getMetrics")["metrics"]
@@ -40,6 +46,23 @@ def check_suggestions(tab):
         assert steps == expected and seconds < 1
 
 
+def quick_hint(tab, number, letters):
+    tab.resume(number, {"study": {"is_matched": True}, "delivery": {"attempts": spell(letters)}})
+    tab.settle()
+    before = seconds_worked(tab)
+    tab.click("Hint")
+    hint, seconds = tab.text(".advice"), seconds_worked(tab) - before
+    print(f"oven {number}, {len(letters)} presses: {seconds:.2f} s for {hint}")
+    assert hint.startswith(("It can't be done", "The baker's next move")) and seconds < 1
+    return hint
+
+
+def check_hints(tab):
+    for number, letters, count in IDLE_DELIVERIES:
+        assert quick_hint(tab, number, letters) == f"It can't be done from here. Undo {count} moves."
+
+
 with open_tab() as tab:
     tab.call("Performance.enable", timeDomain="threadTicks")
     check_suggestions(tab)
+    check_hints(tab)
