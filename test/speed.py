@@ -4,6 +4,8 @@
 A page test's clock is simulated, so this drives Chromium itself. It counts the page's processor
 time, which a busy machine doesn't add to.
 """
+import random
+
 from chromium import open_tab, spell
 
 # Of thousands of random games, this one took the most searching: two suspects, and little dough.
@@ -26,6 +28,9 @@ IDLE_DELIVERIES = [
     (9, "R" + "V" * 500, 501),
     (85148, "R" + "V" * 500, 499),
 ]
+
+# Of the ovens up to 99,010, these are among those whose searches take longest.
+HARD_OVENS = [11144, 21444, 53620, 55710, 98103]
 
 
 def seconds_worked(tab):
@@ -62,7 +67,19 @@ def check_hints(tab):
         assert quick_hint(tab, number, letters) == f"It can't be done from here. Undo {count} moves."
 
 
+def check_drawn_hints(tab):
+    """Wherever the idle swings fall, a hint is as quick. With few loaves in, there's most to search."""
+    rng = random.Random(1)
+    for number in HARD_OVENS:
+        for loads in ["L", "R"] + ["".join(rng.choices("LR", k=count)) for count in [1, 2, 3, 5]]:
+            letters = ["V"] * 500
+            for load in loads:
+                letters.insert(rng.randrange(rng.choice([3, 500])), load)
+            quick_hint(tab, number, "".join(letters))
+
+
 with open_tab() as tab:
     tab.call("Performance.enable", timeDomain="threadTicks")
     check_suggestions(tab)
     check_hints(tab)
+    check_drawn_hints(tab)
