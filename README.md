@@ -111,6 +111,7 @@ It's only tested that every change to the save goes through these rules. A save 
 - That no two of the 2,430 ovens behave alike, so there's always one right answer and a batch to show up a wrong one. The test covers every pair. That's also why the search for an experiment ends. That each lesson's suspects start as all that its kit can build, once each, is covered in full too.
 - That a suggestion is the one that the rules choose, against a slow model that tries every list of up to five steps. That its steps are ticked off, that "Run it" saves what pressing them would, that it costs no star, and that it's taken down when it should be. The labels for screen readers are read back, but no screen reader has been tried.
 - That a suggestion comes within a second with 500 lines of notes. test/speed.py times four hard games in the built page, and the slowest takes a tenth to a quarter of that.
+- That a hint comes within a second after 500 idle swings. The same script times 32 deliveries, most of them at the ovens that are hardest to search, and the slowest takes about a quarter of that.
 - **That nothing done on the backwards tray changes the save or a star.** game.stet's `change` sends it all to a scratch copy, and the save is compared after generated presses. The prover can't read a claim about that var. That the tray ends when it should, that its receipt is right about par, and that the focus follows it.
 - That the labels of the open oven and the model say what their pictures show, at every move of every lesson's order.
 - That the notebook scrolls to the right line, and that an address which names no oven is reported.

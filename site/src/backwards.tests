@@ -2,7 +2,8 @@
 import json
 import test_tabs { BrowserTab, css }
 import ./helpers {
-  assemble, backwards_recipe, first_recipe, match_first_oven, open_bakery, play, report, shown_advice, stars,
+  assemble, backwards_recipe, first_recipe, match_first_oven, open_bakery, play, report,
+  shown_advice, stars,
 }
 import ./rules/blueprint { Blueprint, chute, rack, turntable }
 import ./rules/oven { spell }

@@ -112,14 +112,10 @@ pub fn Delivery.hint(self, order: Order) -> Hint? {
       }
   }
 
-  moves = @moves(order)
   prove now.after_all([]) == now  // So the shortest way from a filled order has no first move.
-  for undone in 0..=moves.size {
-    way = solver.shortest_way(order.after(moves[..moves.size - undone]), order.wishes) else continue
-    return if undone == 0 { :next(try way.first()) } else { :go_back(undone) }
-  }
-
-  panic("an order can always be filled from the start")
+  (undone, way) = solver.nearest_way(order.after([]), @moves(order), order.wishes)
+    else panic("an order can always be filled from the start")
+  if undone == 0 { :next(try way.first()) } else { :go_back(undone) }
 }
 
 // Undoing a move leaves the oven, and the count of moves, just as they were before it was made.

@@ -28,6 +28,12 @@ test "undo takes back the last real move, and whatever was refused" {
 expect after("RR L").hint(first_order()) == :go_back(2)
 expect after("LLRP LPP VP").hint(first_order()) is none
 
+test "a hint counts back over hundreds of idle swings" {
+  (number, count) = each((9, 501), (85148, 499))
+  delivery = Delivery { attempts: spell("R" + "V".repeat(500)) }
+  expect delivery.hint(order_for(OvenNumber(number))) == :go_back(count)
+}
+
 test "following the hints fills any order, from any mess" (number: OvenNumber, mess: List<Move>) {
   order = order_for(number)
   var delivery = Delivery {}

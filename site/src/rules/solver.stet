@@ -34,7 +34,7 @@ fn is_hopeless(oven: Oven, wishes: [Wish]) -> Bool {
   is_overdone or not is_on_track(oven, wishes)
 }
 
-// Searches breadth first. Returns none if the order can no longer be filled from here.
+// Returns none if the order can no longer be filled from here.
 pub fn shortest_way(start: Oven, wishes: [Wish]) -> List<Move>? {
   spec from = start.state()
   claim match result {
@@ -42,12 +42,64 @@ pub fn shortest_way(start: Oven, wishes: [Wish]) -> List<Move>? {
     none => is_out_of_reach(from, wishes)
   }
 
-  if is_hopeless(start, wishes) {
-    proof nothing_fills([], from, wishes)
-    return none
+  var seen = Set<Position>()
+  search(start, wishes, edit seen)
+}
+
+// Takes back as few of the moves as it must. Returns how many, and a shortest way from there.
+pub fn nearest_way(start: Oven, moves: [Move], wishes: [Wish]) -> (Int, List<Move>)? {
+  spec from = start.state()
+  claim if result is some((undone, way)) {
+    there = from.after_all(moves[..moves.size - undone])
+    0 <= undone <= moves.size
+      and fills(there.after_all(way), wishes)
+      and needs_at_least(there, wishes, way.size)
   }
 
-  var seen = Set.of([position(start, wishes)])
+  claim every fewer in 0..(result?.0 else moves.size + 1) {
+    is_out_of_reach(from.after_all(moves[..moves.size - fewer]), wishes)
+  }
+
+  var oven = copy start, ovens: List<Oven> = [start]
+  for at, move in moves {
+    invariant oven.state() == from.after_all(moves[..at])
+    invariant ovens.size == at + 1
+    invariant every count in 0..=at { ovens[count].state() == from.after_all(moves[..count]) }
+    invariant every each in ovens + [oven] {
+      each.blueprint == start.blueprint and each.batch_size == start.batch_size
+    }
+
+    oven.play(move)
+    ovens.push(oven)
+  }
+
+  // The searches share their dead ends, so hundreds of them take little longer than one.
+  var seen = Set<Position>()
+  for undone in 0..=moves.size {
+    invariant every known in seen { is_dead_end(known, from, wishes) }
+
+    way = search(ovens[moves.size - undone], wishes, edit seen) else continue
+    return (undone, way)
+  }
+
+  none
+}
+
+// Searches breadth first, and skips the positions in `seen`, which have to be dead ends. If it
+// finds no way, those that it has added are dead ends too.
+fn search(start: Oven, wishes: [Wish], edit seen: Set<Position>) -> List<Move>? {
+  spec from = start.state()
+
+  proved require every known in seen { is_dead_end(known, from, wishes) }
+
+  claim match result {
+    some(way) => fills(from.after_all(way), wishes) and needs_at_least(from, wishes, way.size)
+    none => is_out_of_reach(from, wishes)
+      and every known in seen { is_dead_end(known, from, wishes) }
+  }
+
+  proof if is_ruined(from, wishes) { ruin_is_final(from, wishes) }
+  if is_hopeless(start, wishes) or not seen.add(position(start, wishes)) { return none }
   var waiting = Deque<(Oven, List<Move>)>()
   waiting.push_back((start, []))
 
@@ -71,6 +123,10 @@ pub fn shortest_way(start: Oven, wishes: [Wish]) -> List<Move>? {
       }
 
       var next = copy oven
+      proof if is_ruined(oven.state().after(move), wishes) {
+        ruin_is_final(oven.state().after(move), wishes)
+      }
+
       if not next.play(move).is_move() or is_hopeless(next, wishes) { continue }
       reached = position(next, wishes)
       spec visit = Visit { state: next.state(), depth: moves.size + 1 }
@@ -85,6 +141,7 @@ pub fn shortest_way(start: Oven, wishes: [Wish]) -> List<Move>? {
     spec done += 1
   }
 
-  proof nothing_fills(found, from, wishes)
+  proof nothing_fills(found, from, 0, wishes)
+  proof all_are_dead_ends(seen, found, from, wishes)
   none
 }

@@ -1,5 +1,5 @@
-// Why the solver's two shortcuts never make it miss a shorter way. It drops an oven that's
-// hopeless, and one that's in a position which it has already reached in as few moves.
+// Why the solver's shortcuts never make it miss a shorter way. It drops an oven that's hopeless,
+// one in a position that it has already reached in as few moves, and one in a known dead end.
 part of solver
 
 // A loaf is overdone, or one has come out that wasn't wanted. No later move can mend either.
@@ -37,12 +37,21 @@ spec fn describes(known: Position, state: State, wishes: [Wish]) -> Bool {
     and known.brownness == fussy.map(wish => state.brownness.get(wish.mark) else 0)
 }
 
+// No oven in this position can fill the order.
+spec fn is_dead_end(known: Position, start: State, wishes: [Wish]) -> Bool {
+  every state: State {
+    if describes(known, state, wishes) and is_kept(state, start, wishes) {
+      is_out_of_reach(state, wishes)
+    }
+  }
+}
+
 // An oven that the search has reached, and how many moves that took.
 spec data Visit { state: State, depth: Int }
 
 // The search needn't look at this oven, if it's reached in `depth` moves or more.
 spec fn is_covered(found: [Visit], state: State, depth: Int, wishes: [Wish]) -> Bool {
-  is_ruined(state, wishes) or any visit in found {
+  is_out_of_reach(state, wishes) or any visit in found {
     visit.depth <= depth and are_alike(visit.state, state, wishes)
   }
 }
@@ -59,9 +68,46 @@ proof fn ruin_lasts(state: State, move: Move, wishes: [Wish]) {
   claim is_ruined(state.after(move), wishes)
 }
 
+proof fn ruin_outlasts(state: State, moves: [Move], wishes: [Wish]) {
+  require is_ruined(state, wishes)
+  claim is_ruined(state.after_all(moves), wishes)
+
+  if moves.last() is some(move) {
+    ruin_outlasts(state, moves[..moves.size - 1], wishes)
+    ruin_lasts(state.after_all(moves[..moves.size - 1]), move, wishes)
+  }
+}
+
+proof fn ruin_is_final(state: State, wishes: [Wish]) {
+  require is_ruined(state, wishes)
+  claim is_out_of_reach(state, wishes)
+
+  prove every moves: List<Move> { not fills(state.after_all(moves), wishes) } by {
+    ruin_outlasts(state, moves, wishes)
+    ruin_lasts(state.after_all(moves), :lever, wishes)
+  }
+}
+
+proof fn first_move_splits_off(state: State, move: Move, rest: [Move]) {
+  claim state.after_all([move] + rest) == state.after(move).after_all(rest)
+
+  if rest.size > 0 { first_move_splits_off(state, move, rest[..rest.size - 1]) }
+}
+
 proof fn likeness_lasts(a: State, b: State, move: Move, wishes: [Wish]) {
   require are_alike(a, b, wishes)
   claim are_alike(a.after(move), b.after(move), wishes)
+}
+
+proof fn likeness_outlasts(a: State, b: State, moves: [Move], wishes: [Wish]) {
+  require are_alike(a, b, wishes)
+  claim are_alike(a.after_all(moves), b.after_all(moves), wishes)
+
+  if moves.last() is some(move) {
+    earlier = moves[..moves.size - 1]
+    likeness_outlasts(a, b, earlier, wishes)
+    likeness_lasts(a.after_all(earlier), b.after_all(earlier), move, wishes)
+  }
 }
 
 // What the search knows of every oven that it keeps.
@@ -82,13 +128,15 @@ spec fn is_queue(waiting: [(Oven, List<Move>)], visits: [Visit], start: State) -
   }
 }
 
-// The visits begin at the start, and each position that has been seen belongs to one of them.
+// The visits begin at the start, and each position that has been seen belongs to one of them,
+// unless it's a dead end.
 spec fn is_record(seen: Set<Position>, found: [Visit], start: State, wishes: [Wish]) -> Bool {
   found.size > 0
     and found[0] == Visit { state: start, depth: 0 }
     and (every visit in found { is_kept(visit.state, start, wishes) })
     and every known in seen {
-      any visit in found { describes(known, visit.state, wishes) }
+      is_dead_end(known, start, wishes)
+        or any visit in found { describes(known, visit.state, wishes) }
     }
 }
 
@@ -154,50 +202,57 @@ proof fn nothing_shorter(found: [Visit], start: State, depth: Int, wishes: [Wish
   prove every moves: List<Move> {
     if moves.size < depth { not fills(start.after_all(moves), wishes) }
   } by {
-    falls_short(found, start, moves, wishes)
+    falls_short(found, start, 0, moves, wishes)
   }
 }
 
-proof fn nothing_fills(found: [Visit], start: State, wishes: [Wish]) {
-  require is_covered(found, start, 0, wishes)
+proof fn nothing_fills(found: [Visit], start: State, depth: Int, wishes: [Wish]) {
+  require is_covered(found, start, depth, wishes)
   require every visit in found { is_explored(found, visit, wishes) }
   claim is_out_of_reach(start, wishes)
 
   prove every moves: List<Move> { not fills(start.after_all(moves), wishes) } by {
-    falls_short(found, start, moves, wishes)
+    falls_short(found, start, depth, moves, wishes)
+  }
+}
+
+// Once every visit has been explored, each position that has been seen is a dead end.
+proof fn all_are_dead_ends(seen: Set<Position>, found: [Visit], start: State, wishes: [Wish]) {
+  require is_record(seen, found, start, wishes)
+  require every visit in found { is_explored(found, visit, wishes) }
+  claim every known in seen { is_dead_end(known, start, wishes) }
+
+  prove every known in seen { is_dead_end(known, start, wishes) } by {
+    if found.first_where(visit => describes(known, visit.state, wishes)) is some(visit) {
+      prove every state: State {
+        if describes(known, state, wishes) and is_kept(state, start, wishes) {
+          is_out_of_reach(state, wishes)
+        }
+      } by {
+        one_position_is_alike(known, visit.state, state, start, wishes)
+        nothing_fills(found, state, visit.depth, wishes)
+      }
+    }
   }
 }
 
 // By induction on the moves: each oven along the way is covered, so none of them fills the order.
-proof fn falls_short(found: [Visit], start: State, moves: [Move], wishes: [Wish]) {
-  require is_covered(found, start, 0, wishes)
+proof fn falls_short(found: [Visit], start: State, depth: Int, moves: [Move], wishes: [Wish]) {
+  require moves.size <= Size.max_items()
+  require is_covered(found, start, depth, wishes)
   require every visit in found {
-    visit.depth > moves.size or is_explored(found, visit, wishes)
+    visit.depth > depth + moves.size or is_explored(found, visit, wishes)
   }
 
-  claim is_covered(found, start.after_all(moves), moves.size, wishes)
   claim not fills(start.after_all(moves), wishes)
 
-  if moves.last() is some(move) {
-    earlier = moves[..moves.size - 1]
-    falls_short(found, start, earlier, wishes)
-    cover_spreads(found, start.after_all(earlier), earlier.size, move, wishes)
-  }
-}
-
-proof fn cover_spreads(found: [Visit], state: State, depth: Int, move: Move, wishes: [Wish]) {
-  require is_covered(found, state, depth, wishes)
-  require every visit in found { visit.depth > depth or is_explored(found, visit, wishes) }
-  claim not fills(state, wishes)
-  claim is_covered(found, state.after(move), depth + 1, wishes)
-
-  if found.first_where(visit => visit.depth <= depth and are_alike(visit.state, state, wishes))
+  // Unless the order is out of reach already, an oven that's like this one has been explored.
+  if found.first_where(visit => visit.depth <= depth and are_alike(visit.state, start, wishes))
       is some(visit) {
-    // An oven that's like this one has been explored, and the move keeps the two alike.
-    likeness_lasts(visit.state, state, move, wishes)
-    prove is_covered(found, visit.state.after(move), visit.depth + 1, wishes)
-  } else {
-    // Otherwise this one was ruined, and it stays so.
-    ruin_lasts(state, move, wishes)
+    likeness_outlasts(visit.state, start, moves, wishes)
+    if moves.first() is some(move) {
+      first_move_splits_off(visit.state, move, moves[1..])
+      falls_short(found, visit.state.after(move), visit.depth + 1, moves[1..], wishes)
+    }
   }
 }
