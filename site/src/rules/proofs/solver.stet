@@ -84,7 +84,6 @@ proof fn ruin_is_final(state: State, wishes: [Wish]) {
 
   prove every moves: List<Move> { not fills(state.after_all(moves), wishes) } by {
     ruin_outlasts(state, moves, wishes)
-    ruin_lasts(state.after_all(moves), :lever, wishes)
   }
 }
 
