@@ -1,0 +1,58 @@
+#!/usr/bin/env python3
+"""Leaves the built page and comes back to it.
+
+Chromium keeps a page alive behind its Back button. A page test's Back always loads it afresh, so
+this drives Chromium itself.
+"""
+from chromium import open_tab
+
+
+def look_at_another_tab(tab):
+    other = tab.call("Target.createTarget", url="about:blank")
+    tab.wait_for("document.hidden")
+    tab.call("Target.closeTarget", **other)
+    tab.call("Page.bringToFront")
+    tab.wait_for("!document.hidden")
+    tab.settle()
+
+
+def leave_and_return(tab, address):
+    tab.run("window.isKept = true")
+    tab.call("Page.navigate", url=address)
+    tab.wait_for("!window.isKept && document.readyState == 'complete'")
+    tab.run("history.back()")
+
+    # Had the page been loaded afresh, there would be nothing to test.
+    tab.wait_for("window.isKept")
+    tab.settle()
+
+
+def ticket(tab):
+    stars = tab.run("document.querySelectorAll('.star-list .is-earned').length")
+    return f"{tab.text('.wishes .loaf')}, {tab.text('.count strong')}, {stars} stars"
+
+
+def check_backwards_tray(tab):
+    tab.resume(1, {})
+    tab.match_first_oven()
+    tab.play("LLRP LPP VP")
+    tab.click("Now backwards")
+    tab.play("LR")
+    look_at_another_tab(tab)
+    assert ticket(tab) == "C A D B, 2 moves, 3 stars", ticket(tab)
+    leave_and_return(tab, tab.site + "?oven=2")
+    assert ticket(tab) == "B D A C, 9 moves, 3 stars", ticket(tab)
+
+
+def check_suggestion(tab):
+    tab.resume(1, {})
+    tab.click("Suggest an experiment")
+    look_at_another_tab(tab)
+    assert tab.text(".plan li") == "Load left Load left Load left"
+    leave_and_return(tab, tab.site + "?oven=4711")
+    assert tab.text(".plan li") == "", tab.text(".plan li")
+
+
+with open_tab() as tab:
+    check_backwards_tray(tab)
+    check_suggestion(tab)
