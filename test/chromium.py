@@ -62,9 +62,11 @@ class Tab:
 
     def visit(self, query):
         """Loads the page afresh, as the address bar does."""
-        self.run("window.isOld = true")
+        # Coming from the same address, the page would keep scrolling back to its old place.
+        self.call("Page.navigate", url=self.site + "icon.svg")
+        self.wait_for("location.pathname == '/icon.svg'")
         self.call("Page.navigate", url=self.site + query)
-        self.wait_for("!window.isOld && !!document.querySelector('.oven-panel')")
+        self.wait_for("!!document.querySelector('.oven-panel')")
 
     def save(self, number, progress):
         """Saves this progress for one oven, and nothing for any other."""

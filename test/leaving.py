@@ -4,7 +4,20 @@
 Chromium keeps a page alive behind its Back button. A page test's Back always loads it afresh, so
 this drives Chromium itself.
 """
-from chromium import open_tab
+from chromium import open_tab, spell
+
+DELIVERED = {"study": {"is_matched": True}, "delivery": {"attempts": spell("LLRP LPP VP")}}
+
+# What the page shows but doesn't save. Each has an address, oven 1's saved progress, and the buttons
+# to press and moves to play.
+UNSAVED = [
+    ("?oven=1", DELIVERED, ["Now backwards"], ""),
+    ("?oven=1", DELIVERED, ["Now backwards", "Hint"], ""),
+    ("?oven=1", DELIVERED, ["Now backwards"], "LRL PP LP VP"),
+    ("?oven=1", {}, ["Suggest an experiment"], "L"),
+    ("?oven=1", {}, ["Suggest an experiment", "Run it"], ""),
+    ("?oven=rye", {}, [], ""),
+]
 
 
 def look_at_another_tab(tab):
@@ -53,6 +66,30 @@ def check_suggestion(tab):
     assert tab.text(".plan li") == "", tab.text(".plan li")
 
 
+def shown(tab):
+    return tab.run("document.querySelector('main').innerText")
+
+
+def check_like_reload(tab):
+    """Another tab ends nothing, and any other address ends just what a reload would."""
+    elsewhere = [tab.site + rest for rest in ["?oven=2", "?oven=1&from=a-friend", "", "icon.svg"]]
+    for address in elsewhere + [tab.site.replace("127.0.0.1", "localhost")]:
+        for query, progress, labels, letters in UNSAVED:
+            tab.save(1, progress)
+            tab.visit(query)
+            for label in labels:
+                tab.click(label)
+            tab.play(letters)
+            before = shown(tab)
+            look_at_another_tab(tab)
+            assert shown(tab) == before
+            leave_and_return(tab, address)
+            returned = shown(tab)
+            tab.visit("?oven=1")
+            assert returned == shown(tab) != before, f"{query} {labels} {letters} outlasts {address}"
+
+
 with open_tab() as tab:
     check_backwards_tray(tab)
     check_suggestion(tab)
+    check_like_reload(tab)
