@@ -13,7 +13,7 @@ It's written in Stet, whose pages are experimental. It has been tried only in Ch
     stet run --watch    # serves it at http://127.0.0.1:8080
     stet prove          # proves the claims
     stet test           # runs the tests, a few of them in Chromium
-    stet test --scripts # also times and measures the built page, which needs Python
+    stet test --scripts # also drives the built page in Chromium, which needs Python
     stet release        # writes the site to site/dist
 
 ## The rules
@@ -30,7 +30,7 @@ SPEC.md leaves the details open, and these are the choices made here.
 - The **notebook** goes at the match. A new note or a new suggestion scrolls it to the end. A change to the model that leaves it disagreeing scrolls it to the first line that's wrong, and doesn't move the page.
 - All the ovens share one **save**. If any of it can't be read, the page says so, and playing on starts every oven afresh. The old text is then kept in the browser's storage, as `bakery.unread`.
 - There's **no server**, and there won't be one. The oven is worked out in the browser from its number, so a determined player can look behind the wall.
-- An **address** whose `oven` isn't a number from 1 to 999,999,999 opens the oven that a plain address would. The page says that there's no such oven, until the player goes to another.
+- An **address** whose `oven` isn't a number from 1 to 999,999,999 opens the oven that a plain address would. The page says that there's no such oven, until the player goes to another or leaves the page.
 - The open oven's **label**, for screen readers, gives its parts, each loaf inside with the brownness on its tag, the compartment that the exit is open to, and the side that a rocker's next swing takes from. So does the model's, once it runs. A walled oven's label never changes.
 - The **layout** fits every width from 320 pixels, with touch or a mouse, and with a browser font of 16 to 20 pixels. No panel covers another, nothing spills out of its panel, and the page doesn't scroll sideways. So the whole oven and its four buttons can always be seen and pressed, by scrolling up or down at most.
 
@@ -41,7 +41,7 @@ SPEC.md leaves the details open, and these are the choices made here.
 - An **experiment** is some presses of the four controls, from the oven as it stands or after New batch. The suspects answer alike until the last.
 - The one that's **suggested** has the fewest steps, counting New batch. Among those, its commonest answer is given by the fewest suspects. After that the first step that differs decides: left, right, lever, pull, New batch. It costs no star.
 - The **forecast** counts the suspects that would give each answer to the last step, commonest first. Among equals, a move comes before an attempt that isn't one, and loaves go alphabetically.
-- A step is **ticked off** when it's taken in the tab that asked. Any other change to the notes takes the suggestion down for good, even the same step in another tab. So does going to another oven, or a reload.
+- A step is **ticked off** when it's taken in the tab that asked. Any other change to the notes takes the suggestion down for good, even the same step in another tab. So does going to another oven, a reload, or leaving the page for any other address, even if Back returns to it. Looking at another tab or window doesn't.
 
 **The backwards tray**
 
@@ -49,7 +49,7 @@ SPEC.md leaves the details open, and these are the choices made here.
 - An oven that **can't** give its tray backwards says so on the receipt, and has no such button. That's 45 of the first 400 ovens, and no lesson.
 - It's **in par** if it takes no more moves than par, with or without hints.
 - It earns no star and isn't saved. The stars on its ticket are still the first order's.
-- It **ends** with "Back to the first order", a reload, going to another oven, or any change to this oven's saved progress. Progress at another oven leaves it alone. A tab that has slept can only go by the save that it wakes to.
+- It **ends** with "Back to the first order", a reload, going to another oven, leaving the page for any other address, or any change to this oven's saved progress. Progress at another oven leaves it alone, and so does looking at another tab or window. A tab that has slept can only go by the save that it wakes to.
 
 ## What's proved
 
@@ -113,6 +113,7 @@ It's only tested that every change to the save goes through these rules. A save 
 - That a suggestion comes within a second with 500 lines of notes. test/speed.py times four hard games in the built page, and the slowest takes a tenth to a quarter of that.
 - That a hint comes within a second after 500 idle swings. The same script times 32 deliveries, most of them at the ovens that are hardest to search, and the slowest takes about a quarter of that.
 - **That nothing done on the backwards tray changes the save or a star.** game.stet's `change` sends it all to a scratch copy, and the save is compared after generated presses. The prover can't read a claim about that var. That the tray ends when it should, that its receipt is right about par, and that the focus follows it.
+- That leaving the page ends the backwards tray and a suggestion, and that looking at another tab doesn't. test/leaving.py has Chromium keep the built page alive behind Back, and compares it with a fresh load.
 - That the labels of the open oven and the model say what their pictures show, at every move of every lesson's order.
 - That the notebook scrolls to the right line, and that an address which names no oven is reported.
 - That making up an order always ends, and gives a shuffled tray with the right number of fussy loaves. That the solver ends, and that following the hints always fills the order.

@@ -1,4 +1,5 @@
 // The oven that's being played, and the player's progress with it, which is saved in the browser.
+import browser
 import json { Json }
 import router
 import storage
@@ -139,6 +140,17 @@ pub fn begin_backwards() {
 }
 
 pub fn end_backwards() { @begun = none }
+
+// A browser may keep the page alive behind its Back button, so leaving has to end what a reload
+// would. Looking at another tab isn't leaving.
+task forget_on_leaving {
+  loop {
+    _ = await window.next_pagehide()
+    @stand_in = none
+    @asked = none
+    end_backwards()
+  }
+}
 
 // The order that's on the ticket, and its delivery.
 pub live order = @backwards?.order else @first_order
