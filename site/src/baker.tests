@@ -1,5 +1,5 @@
 import test_tabs { css }
-import ./helpers { fit, match_first_oven, open_bakery, play }
+import ./helpers { fit, match_first_oven, open_bakery, play, stars }
 
 with test_tabs
 
@@ -80,5 +80,17 @@ test "nor is her answer to a wrong guess" {
   tab.click("This is the oven")
   expect tab.is_visible("Not quite. The baker has run a batch that shows why.")
   tab.back()
+  expect not tab.is_visible("Not quite. The baker has run a batch that shows why.")
+}
+
+test "Not quite goes when the wall comes down, and the first star is still lost" {
+  tab = open_bakery()
+  fit(tab, "Left", "rack", 2)
+  fit(tab, "Right", "chute", 2)
+  tab.click("This is the oven")
+  expect tab.is_visible("Not quite. The baker has run a batch that shows why.")
+  tab.click("Left holds 3")
+  tab.click("This is the oven")
+  expect tab.count(css(".wall.is-open")) == 1 and stars(tab) == [false, false, false]
   expect not tab.is_visible("Not quite. The baker has run a batch that shows why.")
 }
