@@ -1,4 +1,4 @@
-import test_tabs { css }
+import test_tabs { BrowserTab, css }
 import ./helpers { fit, match_first_oven, open_bakery, play, stars }
 
 with test_tabs
@@ -93,4 +93,22 @@ test "Not quite goes when the wall comes down, and the first star is still lost"
   tab.click("This is the oven")
   expect tab.count(css(".wall.is-open")) == 1 and stars(tab) == [false, false, false]
   expect not tab.is_visible("Not quite. The baker has run a batch that shows why.")
+}
+
+fn is_baker_speaking(tab: BrowserTab) -> Bool { tab.is_visible("OK") }
+
+type Remark = wrong_guess | piece | nothing_to_change | still_asking
+
+test "the baker says nothing over an open oven, whatever she was asked and whichever tab matched it" {
+  remark = each(Remark.wrong_guess, :piece, :nothing_to_change, :still_asking)
+  (tab, other) = (open_bakery(), open_bakery())
+  fit(tab, "Left", "rack", if remark == :nothing_to_change { 3 } else { 2 })
+  fit(tab, "Right", "chute", 2)
+  tab.click(if remark == :wrong_guess { "This is the oven" } else { "Reveal a piece" })
+  if remark is :piece | :nothing_to_change { tab.click("Ask her") }
+  expect is_baker_speaking(tab) == (remark != :still_asking)
+
+  match_first_oven(if remark == :still_asking or each(false, true) { other } else { tab })
+  if remark == :still_asking { tab.click("Ask her") }
+  expect tab.count(css(".wall.is-open")) == 1 and not is_baker_speaking(tab)
 }
