@@ -28,6 +28,7 @@ SPEC.md leaves the details open, and these are the choices made here.
 - A **delivery** starts from an empty oven too, and its dough goes in alphabetically.
 - An oven has three **stars**: for matching it with no wrong guess or revealed piece, for delivering, and for delivering in the fewest moves possible with no hint since last starting over. A star is kept until its oven is bricked up. Starting over forgets a hint, and bricking up forgets help.
 - The **notebook** goes at the match. A new note or a new suggestion scrolls it to the end. A change to the model that leaves it disagreeing scrolls it to the first line that's wrong, and doesn't move the page.
+- The **baker's remarks** go when the wall comes down, in any tab, or when the player goes to another oven.
 - All the ovens share one **save**. If any of it can't be read, the page says so, and playing on starts every oven afresh. The old text is then kept in the browser's storage, as `bakery.unread`.
 - There's **no server**, and there won't be one. The oven is worked out in the browser from its number, so a determined player can look behind the wall.
 - An **address** whose `oven` isn't a number from 1 to 999,999,999 opens the oven that a plain address would. The page says that there's no such oven, until the player goes to another or leaves the page.
@@ -115,7 +116,7 @@ It's only tested that every change to the save goes through these rules. A save 
 - **That nothing done on the backwards tray changes the save or a star.** game.stet's `change` sends it all to a scratch copy, and the save is compared after generated presses. The prover can't read a claim about that var. That the tray ends when it should, that its receipt is right about par, and that the focus follows it.
 - That leaving the page ends the backwards tray and a suggestion, and that looking at another tab doesn't. test/leaving.py has Chromium keep the built page alive behind Back, and compares it with a fresh load.
 - That the labels of the open oven and the model say what their pictures show, at every move of every lesson's order.
-- That the notebook scrolls to the right line, and that an address which names no oven is reported.
+- That the baker's remarks go when they should, that the notebook scrolls to the right line, and that an address which names no oven is reported.
 - That making up an order always ends, and gives a shuffled tray with the right number of fussy loaves. That the solver ends, and that following the hints always fills the order.
 - That the notebook's move numbers agree with each loaf's brownness, and that it lists just the loaves that were raked out.
 - That a tab which has slept shows no stale hint, and that nothing done at one oven shows at another. That a damaged save is reported, and one that's edited by hand doesn't break the page.

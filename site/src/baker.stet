@@ -27,12 +27,14 @@ pub view BakerButtons() {
 action say(remark: Text, kind: toasts.Kind = :info) {
   restart if running
 
+  // Another tab may have matched the oven while she was being asked.
+  if game.is_matched { return }
   _ = await toasts.show_with_button(remark, "OK", kind: kind)
 }
 
-// Over another oven, her words would be a false clue.
+// Over another oven, her words would be a false clue. Over an open one, they're out of date.
 task fall_silent {
-  restart on game.number
+  restart on game.number, game.is_matched
 
   say.stop()
 }
