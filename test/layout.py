@@ -36,7 +36,7 @@ DELIVERED = delivery("LLRV LLVR VPVP VPPV VPP")
 # Each has a name, an oven, its saved progress, and the buttons to press and moves to play there.
 SCREENS = [
     ("a new study", 1, {}, [], ""),
-    ("a wrong model", 10, study("LLRVPRRRRVVP", "left_trapdoor"), ["Suggest an experiment"], ""),
+    ("a wrong model", 10, study("LLRVPRRRRVVP", "right_trapdoor"), ["Suggest an experiment"], ""),
     ("a stranger's study", 999_999_999, study("LRV", "right_trapdoor"), ["Suggest an experiment"], ""),
     ("the longest suggestion", 6, study("LPLLLVPRRPRRVVP LLVV PPPPPP" + "RP" * 15), ["Suggest an experiment"], ""),
     ("a revealed piece", 10, {}, ["Reveal a piece", "Ask her"], ""),
