@@ -20,37 +20,40 @@ It's written in Stet, whose pages are experimental. It has been tried only in Ch
 
 SPEC.md leaves the details open, and these are the choices made here.
 
+### The oven
+
 - A **rack** returns its newest loaf, and a **chute** its oldest. A **turntable** is a chute whose front loaf goes round to the back after every move. Each holds two, three or four.
 - The **lever** swings a flap at the exit, pushes a loaf across with a paddle, or drops one into a third part through a trapdoor or a rocker. That makes 2,430 ovens.
 - A **move** is a load, a pull or a swing of the lever, even a swing that has no loaf to push. A refused loaf, a jammed lever and a pull that finds nothing aren't moves, so nothing turns or browns.
 - **Brownness** counts the move that brings a loaf out, but not the one that puts it in.
+
+### The study
+
 - A **batch** has 26 loaves. A new one starts from an empty oven, and the notebook lists the loaves that were raked out of the last.
-- A **delivery** starts from an empty oven too, and its dough goes in alphabetically.
-- An oven has three **stars**: for matching it with no wrong guess or revealed piece, for delivering, and for delivering in the fewest moves possible with no hint since last starting over. A star is kept until its oven is bricked up. Starting over forgets a hint, and bricking up forgets help.
 - The **notebook** goes at the match. A new note or a new suggestion scrolls it to the end. A change to the model that leaves it disagreeing scrolls it to the first line that's wrong, and doesn't move the page.
-- The **baker's remarks** go when the wall comes down, in any tab, or when the player goes to another oven.
-- All the ovens share one **save**. If any of it can't be read, the page says so, and playing on starts every oven afresh. The old text is then kept in the browser's storage, as `bakery.unread`.
-- There's **no server**, and there won't be one. The oven is worked out in the browser from its number, so a determined player can look behind the wall.
-- An **address** whose `oven` isn't a number from 1 to 999,999,999 opens the oven that a plain address would. The page says that there's no such oven, until the player goes to another or leaves the page.
-- The open oven's **label**, for screen readers, gives its parts, each loaf inside with the brownness on its tag, the compartment that the exit is open to, and the side that a rocker's next swing takes from. So does the model's, once it runs. A walled oven's label never changes.
-- The **layout** fits every width from 320 pixels, with touch or a mouse, and with a browser font of 16 to 20 pixels. No panel covers another, nothing spills out of its panel, and the page doesn't scroll sideways. So the whole oven and its four buttons can always be seen and pressed, by scrolling up or down at most.
-
-**Suggestions**
-
 - The **suspects** are the ovens that the notebook counts. The model and any revealed piece don't narrow them.
 - A piece is **open** while the suspects differ on it. Middles are compared only among the suspects that have one. The notebook lists the open pieces, and never says what one is.
 - An **experiment** is some presses of the four controls, from the oven as it stands or after New batch. The suspects answer alike until the last.
 - The one that's **suggested** has the fewest steps, counting New batch. Among those, its commonest answer is given by the fewest suspects. After that the first step that differs decides: left, right, lever, pull, New batch. It costs no star.
 - The **forecast** counts the suspects that would give each answer to the last step, commonest first. Among equals, a move comes before an attempt that isn't one, and loaves go alphabetically.
-- A step is **ticked off** when it's taken in the tab that asked. Any other change to the notes takes the suggestion down for good, even the same step in another tab. So does going to another oven, a reload, or leaving the page for any other address, even if Back returns to it. Looking at another tab or window doesn't.
+- A step is **ticked off** when it's taken in the tab that asked. Any other change to the notes takes the suggestion down for good, even the same step in another tab.
 
-**The backwards tray**
+### The trays and the stars
 
-- The first order's receipt offers **Now backwards**, if the oven can do it: the same loaves in the opposite order, each of any shade. It always begins from no moves, and is played like the first, with its own count and par.
-- An oven that **can't** give its tray backwards says so on the receipt, and has no such button. That's 45 of the first 400 ovens, and no lesson.
-- It's **in par** if it takes no more moves than par, with or without hints.
-- It earns no star and isn't saved. The stars on its ticket are still the first order's.
-- It **ends** with "Back to the first order", a reload, going to another oven, leaving the page for any other address, or any change to this oven's saved progress. Progress at another oven leaves it alone, and so does looking at another tab or window. A tab that has slept can only go by the save that it wakes to.
+- A **delivery** starts from an empty oven, and its dough goes in alphabetically.
+- An oven has three **stars**: for matching it with no wrong guess or revealed piece, for delivering, and for delivering in the fewest moves possible with no hint since last starting over. A star is kept until its oven is bricked up. Starting over forgets a hint, and bricking up forgets help.
+- The first order's receipt offers **Now backwards**, which asks for the same loaves in the opposite order, each of any shade. An oven that can't do that says so, and has no such button. That's 45 of the first 400 ovens, and no lesson.
+- The **backwards tray** always begins from no moves, and is played like the first, with its own count and par. It's in par if it takes no more moves than par, with or without hints. It earns no star and isn't saved, and the stars on its ticket are the first order's.
+- That tray **ends** with "Back to the first order", or with any change to this oven's saved progress. Progress at another oven leaves it alone. A tab that has slept can only go by the save that it wakes to.
+
+### The page
+
+- All the ovens share one **save**. If any of it can't be read, the page says so, and playing on starts every oven afresh. The old text is then kept in the browser's storage, as `bakery.unread`.
+- A plain **address** opens the first oven that hasn't been delivered, or else oven 1. So does one whose `oven` isn't a number from 1 to 999,999,999, with a notice that there's no such oven.
+- A **visit** ends when the player reloads, goes to another oven or leaves the page for any other address, even if Back returns to it. Looking at another tab or window doesn't end it. A suggestion, the backwards tray and the notice of no such oven all end with the visit, for good. The **baker's remarks** go when the player goes to another oven, or when the wall comes down in any tab.
+- There's **no server**, and there won't be one. The oven is worked out in the browser from its number, so a determined player can look behind the wall.
+- The open oven's **label**, for screen readers, gives its parts, each loaf inside with the brownness on its tag, the compartment that the exit is open to, and the side that a rocker's next swing takes from. So does the model's, once it runs. A walled oven's label never changes.
+- The **layout** fits every width from 320 pixels, with touch or a mouse, and with a browser font of 16 to 20 pixels. No panel covers another, nothing spills out of its panel, and the page doesn't scroll sideways. So the whole oven and its four buttons can always be seen and pressed, by scrolling up or down at most.
 
 ## What's proved
 
