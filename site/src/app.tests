@@ -1,6 +1,7 @@
 import test_tabs { BrowserTab, css, open_blank_tab, wait }
 import ./helpers {
-  backwards_recipe, first_recipe, fit, match_first_oven, open_bakery, play, shown_advice, stars,
+  assemble, backwards_recipe, first_recipe, fit, match_oven, open_bakery, open_oven, play,
+  play_moves, shown_advice, stars,
 }
 import ./rules/oven { spell }
 import ./rules/puzzles
@@ -10,7 +11,7 @@ with test_tabs
 
 test "the fullest screens fit a small phone" {
   set_time_limit(120s)
-  tab = open_bakery(address: "/?oven=10")
+  tab = open_oven(10)
   tab.resize(360, 740)
   tab.click("Rocker")
   fit(tab, "Left", "turntable", 3)
@@ -45,19 +46,15 @@ test "a save that can't be read starts a new game" {
 test "clicking about at random never breaks the page" {
   set_time_limit(120s)
   tab = open_bakery()
-  if each(false, true) { match_first_oven(tab) }
+  if each(false, true) { match_oven(tab, 1) }
   tab.run_random_steps(60)
 }
 
 test "the model's buttons and the ticket's fit a window that's 320 wide" {
   set_time_limit(120s)
-  tab = open_bakery(address: "/?oven=10")
+  tab = open_oven(10)
   tab.resize(320, 568)
-  if each(false, true) {
-    helpers.assemble(tab, puzzles.puzzle(10).blueprint)
-    tab.click("This is the oven")
-  }
-
+  if each(false, true) { match_oven(tab, 10) }
   expect not tab.overflows_horizontally(css("html"))
 }
 
@@ -75,18 +72,15 @@ test "nothing spills out of its panel or its button, on any screen, from 320 wid
   screen =
     each(Screen.study, :delivery, :receipt, :backwards, :backwards_receipt, :oven_list, :help)
   order = puzzles.order_for(10)
-  tab = open_bakery(address: "/?oven=10")
-  helpers.assemble(tab, order.blueprint)
+  tab = open_oven(10)
+  assemble(tab, order.blueprint)
   play(tab, "LRV")
   is_backwards = screen is :backwards | :backwards_receipt
   if is_backwards or screen is :delivery | :receipt { tab.click("This is the oven") }
-  if is_backwards or screen == :receipt {
-    for move in order.recipe { tab.click(words.move_name(move)) }
-  }
-
+  if is_backwards or screen == :receipt { play_moves(tab, order.recipe) }
   if is_backwards { tab.click("Now backwards") }
   if screen == :backwards_receipt and order.backwards() is some(backwards) {
-    for move in backwards.recipe { tab.click(words.move_name(move)) }
+    play_moves(tab, backwards.recipe)
   }
 
   if screen == :oven_list { tab.click("Ovens") }
@@ -125,7 +119,7 @@ test "both trays can be tapped out on a sideways phone and on a tablet" {
   set_time_limit(120s)
   (width, height) = each((844, 390), (834, 1194))
   tab = open_touch_screen(1, width, height)
-  match_first_oven(tab)
+  match_oven(tab, 1)
   tap_beside_ticket(tab, first_recipe)
   expect tab.texts(css(".count strong")) == ["9 moves"] and stars(tab) == [true, true, true]
   tab.tap("Now backwards")

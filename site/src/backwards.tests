@@ -2,30 +2,16 @@
 import json
 import test_tabs { BrowserTab, css }
 import ./helpers {
-  assemble, backwards_recipe, first_recipe, match_first_oven, open_bakery, play, report,
-  shown_advice, stars,
+  backwards_recipe, brick_up, first_recipe, match_oven, open_bakery, open_order, open_oven,
+  open_receipt, play, play_moves, report, shown_advice, sleep_through, stars,
 }
-import ./rules/blueprint { Blueprint, chute, rack, turntable }
 import ./rules/oven { spell }
 import ./rules/puzzles
-import ./words
 
 with test_tabs
 
-fn open_receipt(number: Int, model: Blueprint, recipe: Str) -> BrowserTab {
-  tab = open_bakery(address: "/?oven={number}")
-  assemble(tab, model)
-  tab.click("This is the oven")
-  play(tab, recipe)
-  tab
-}
-
-fn open_first_receipt() -> BrowserTab {
-  open_receipt(1, Blueprint(:flap, rack(3), chute(2)), first_recipe)
-}
-
 fn open_backwards() -> BrowserTab {
-  tab = open_first_receipt()
+  tab = open_receipt(1, first_recipe)
   tab.click("Now backwards")
   tab
 }
@@ -37,7 +23,7 @@ fn ticket(tab: BrowserTab) -> Text {
 
 test "once the order is delivered, the same customer wants it backwards" {
   tab = open_bakery()
-  match_first_oven(tab)
+  match_oven(tab, 1)
   expect not tab.is_visible("Now backwards")
   play(tab, first_recipe)
   expect not tab.is_visible("Back to the first order")
@@ -88,7 +74,7 @@ test "the receipt goes by the moves alone, and Bake it again starts the backward
 }
 
 test "par on the backwards tray doesn't earn the star that the first order missed" {
-  tab = open_receipt(2, Blueprint(:left_paddle, chute(2), rack(3)), "VRLRR PV PPP")
+  tab = open_receipt(2, "VRLRR PV PPP")
   expect ticket(tab) == "D B C A, 10 moves, Par is 9" and stars(tab) == [true, true, false]
   tab.click("Now backwards")
   expect ticket(tab) == "A C B D, 0 moves, Par is 8"
@@ -99,7 +85,7 @@ test "par on the backwards tray doesn't earn the star that the first order misse
 }
 
 test "a fussy customer takes the backwards tray in any shade" {
-  tab = open_receipt(7, Blueprint(:right_paddle, turntable(4), turntable(2)), "LLLV RRP VV PPPP")
+  tab = open_receipt(7, "LLLV RRP VV PPPP")
   expect ticket(tab) == "A D E B C, 13 moves, Par is 13"
   expect tab.texts(css(".wishes strong.shade")) == ["brown 5", "brown 5"]
   tab.click("Now backwards")
@@ -113,8 +99,7 @@ test "a fussy customer takes the backwards tray in any shade" {
 }
 
 test "a stranger's oven has a backwards tray too" {
-  model = Blueprint(:rocker, chute(2), chute(3), middle: turntable(4))
-  tab = open_receipt(24, model, "RRLRL VLP VP VVV PPP VP")
+  tab = open_receipt(24, "RRLRL VLP VP VVV PPP VP")
   expect ticket(tab).starts_with("C A E B F D, 18 moves") and tab.count(css(".one-way")) == 0
   tab.click("Now backwards")
   expect ticket(tab) == "D F B E A C, 0 moves, Par is 20"
@@ -125,15 +110,15 @@ test "a stranger's oven has a backwards tray too" {
 // With two chutes, C can only come first if A and B wait on the right. Then E has to pass D, which
 // puts D behind B, and C E A D B wants it in front.
 test "an oven that can't bring its tray out backwards says so, and doesn't ask for it" {
-  tab = open_receipt(11, Blueprint(:right_paddle, chute(4), chute(3)), "")
-  for move in puzzles.order_for(11).recipe { tab.click(words.move_name(move)) }
+  tab = open_order(11)
+  play_moves(tab, puzzles.order_for(11).recipe)
   expect ticket(tab) == "B D A E C, 12 moves, Par is 12"
   expect tab.texts(css(".one-way")) == ["This oven can't bring these loaves out backwards."]
   expect tab.is_visible("Next oven") and not tab.is_visible("Now backwards")
 }
 
 test "the button or a reload returns to the first receipt as it was, and the next try starts afresh" {
-  tab = open_first_receipt()
+  tab = open_receipt(1, first_recipe)
   (receipt, save) = (tab.screen(), tab.stored(:local, "bakery"))
   tab.click("Now backwards")
   play(tab, each("LR", "LP", backwards_recipe))
@@ -157,18 +142,18 @@ test "going to another oven ends the backwards tray" {
 test "bricking the oven up ends the backwards tray, from this tab or another" {
   tab = open_backwards()
   play(tab, "LR")
-  mason = if each(false, true) { tab } else { open_bakery(address: "/?oven=1") }
-  for label in ["Ovens", "Brick this one up again", "Brick it up"] { mason.click(label) }
+  mason = if each(false, true) { tab } else { open_oven(1) }
+  brick_up(mason)
   expect tab.count(css(".wall:not(.is-open)")) == 1
   expect tab.count(css(".notebook")) == 1 and tab.count(css(".line")) == 0
-  match_first_oven(tab)
+  match_oven(tab, 1)
   expect ticket(tab) == "B D A C, 0 moves, Par is 9"
 }
 
 test "baking the first order again in another tab ends it for good, even by the same moves" {
   tab = open_backwards()
   save = tab.stored(:local, "bakery")
-  other = open_bakery(address: "/?oven=1")
+  other = open_oven(1)
   other.click("Bake it again")
   expect ticket(tab) == "B D A C, 0 moves, Par is 9"
   play(other, first_recipe)
@@ -178,7 +163,7 @@ test "baking the first order again in another tab ends it for good, even by the 
 test "a tab that wakes to the first order doesn't carry a hint over from the backwards tray" {
   tab = open_backwards()
   tab.click("Hint")
-  _ = helpers.sleep_through(tab, other => {
+  _ = sleep_through(tab, other => {
     other.click("Bake it again")
     other.click("Hint")
   })
@@ -189,7 +174,7 @@ test "a tab that wakes to the first order doesn't carry a hint over from the bac
 
 test "each tab has its own backwards tray, which outlasts progress at another oven" {
   tab = open_backwards()
-  (twin, elsewhere) = (open_bakery(address: "/?oven=1"), open_bakery(address: "/?oven=2"))
+  (twin, elsewhere) = (open_oven(1), open_oven(2))
   twin.click("Now backwards")
   for player in [tab, twin, elsewhere, tab] { play(player, "L") }
   expect ticket(tab) == "C A D B, 2 moves, Par is 9" and ticket(twin) == "C A D B, 1 move, Par is 9"
@@ -206,16 +191,17 @@ type Presses = List<u8> where it.size <= 8
 test "nothing that's pressed on the backwards tray changes the save" (start: u8, presses: Presses) {
   set_time_limit(120s)
 
-  // This delivery had a hint, so there's still a star that could be handed out by mistake.
+  // This delivery had a hint, so there's still a star that could be handed out by mistake. The
+  // page would spell the save out more fully, so even writing it back as it was would show.
   moves = json.encode(spell(first_recipe).map(move => "{move.name}"))
   delivery = `{"attempts":` + moves + `,"had_hint":true}`
   save =
     `{"ovens":[[1,{"study":{"is_matched":true},"has_delivered":true,"delivery":` + delivery + `}]]}`
-  tab = open_bakery(address: "/?oven=1")
+  tab = open_oven(1)
   tab.store(:local, "bakery", save)
   tab.click("Now backwards")
   recipe = spell(backwards_recipe)
-  for move in recipe[..Int(start) % (recipe.size + 1)] { tab.click(words.move_name(move)) }
+  play_moves(tab, recipe[..Int(start) % (recipe.size + 1)])
   for press in presses {
     usable = controls.filter(label => tab.is_visible(label) and not tab.is_disabled(label))
     tab.click(usable[Int(press) % usable.size])

@@ -1,12 +1,16 @@
 import test_tabs { BrowserTab, css }
-import ./helpers { fit, match_first_oven, open_bakery, play, stars }
+import ./helpers {
+  choose_from_list, fit, hand_in, match_oven, open_bakery, open_oven, play, reveal_first_piece,
+  stars,
+}
+import ./rules/blueprint { Blueprint, chute, rack }
 
 with test_tabs
 
 test "the wall comes down when the model matches, and not before" {
   tab = open_bakery()
   expect tab.count(css(".bakehouse .works")) == 0 and tab.count(css(".wall.is-open")) == 0
-  match_first_oven(tab)
+  match_oven(tab, 1)
   expect tab.count(css(".wall.is-open")) == 1
   expect tab.count(css(".bakehouse .in-left .rack .slot")) == 3
   expect tab.count(css(".bakehouse .in-right .chute .slot")) == 2
@@ -25,9 +29,7 @@ test "a model can't be handed in while it's unfinished, or at odds with the note
 test "a wrong model is answered with a batch in the notebook" {
   tab = open_bakery()
   play(tab, "L")
-  fit(tab, "Left", "rack", 3)
-  fit(tab, "Right", "chute", 3)
-  tab.click("This is the oven")
+  hand_in(tab, Blueprint(:flap, rack(3), chute(3)))
   expect tab.is_visible("Not quite. The baker has run a batch that shows why.")
   expect tab.texts(css(".notebook h4")) == ["Batch 1", "Batch 2, the baker's"]
   expect tab.texts(css(".verdict"))
@@ -50,9 +52,8 @@ test "the baker reveals a piece at a time, once the player has agreed to the pri
 }
 
 test "going back to another oven withdraws a question to the baker, and costs nothing there" {
-  tab = open_bakery(address: "/?oven=2")
-  tab.click("Ovens")
-  tab.click(css(".oven-list a", showing: "Old Contrary"))
+  tab = open_oven(2)
+  choose_from_list(tab, "Old Contrary")
   tab.click("Reveal a piece")
   tab.back()
   expect tab.texts(css(".story h2")) == ["The Long Arm"] and not tab.is_visible("Ask her")
@@ -63,21 +64,16 @@ test "going back to another oven withdraws a question to the baker, and costs no
 
 test "what the baker said of one oven isn't left over the next" {
   tab = open_bakery()
-  tab.click("Reveal a piece")
-  tab.click("Ask her")
+  reveal_first_piece(tab)
   expect tab.is_visible("“The left one is a rack that holds 3.”")
-  tab.click("Ovens")
-  tab.click(css(".oven-list a", showing: "The Long Arm"))
+  choose_from_list(tab, "The Long Arm")
   expect not tab.is_visible("“The left one is a rack that holds 3.”")
 }
 
 test "nor is her answer to a wrong guess" {
-  tab = open_bakery(address: "/?oven=2")
-  tab.click("Ovens")
-  tab.click(css(".oven-list a", showing: "The Apprentice"))
-  fit(tab, "Left", "rack", 3)
-  fit(tab, "Right", "chute", 3)
-  tab.click("This is the oven")
+  tab = open_oven(2)
+  choose_from_list(tab, "The Apprentice")
+  hand_in(tab, Blueprint(:flap, rack(3), chute(3)))
   expect tab.is_visible("Not quite. The baker has run a batch that shows why.")
   tab.back()
   expect not tab.is_visible("Not quite. The baker has run a batch that shows why.")
@@ -85,9 +81,7 @@ test "nor is her answer to a wrong guess" {
 
 test "Not quite goes when the wall comes down, and the first star is still lost" {
   tab = open_bakery()
-  fit(tab, "Left", "rack", 2)
-  fit(tab, "Right", "chute", 2)
-  tab.click("This is the oven")
+  hand_in(tab, Blueprint(:flap, rack(2), chute(2)))
   expect tab.is_visible("Not quite. The baker has run a batch that shows why.")
   tab.click("Left holds 3")
   tab.click("This is the oven")
@@ -108,7 +102,7 @@ test "the baker says nothing over an open oven, whatever she was asked and which
   if remark is :piece | :nothing_to_change { tab.click("Ask her") }
   expect is_baker_speaking(tab) == (remark != :still_asking)
 
-  match_first_oven(if remark == :still_asking or each(false, true) { other } else { tab })
+  match_oven(if remark == :still_asking or each(false, true) { other } else { tab }, 1)
   if remark == :still_asking { tab.click("Ask her") }
   expect tab.count(css(".wall.is-open")) == 1 and not is_baker_speaking(tab)
 }

@@ -1,5 +1,5 @@
 import test_tabs { BrowserTab, css }
-import ./helpers { open_bakery }
+import ./helpers { open_bakery, open_oven }
 
 with test_tabs
 
@@ -42,7 +42,7 @@ test "a damaged save is either played on from, or said to be unreadable" (at: u1
   start = Int(at) % first_save.size
   end = min(start + Int(length), first_save.size)
   damaged = concat([first_save[..start], first_save[end..]]).utf8_lossy()
-  tab = open_bakery(address: "/?oven=4711")
+  tab = open_oven(4711)
   tab.store(:local, "bakery", damaged)
   tab.reload()
   expect tab.count(css(".unreadable")) == Int(json.try_decode<Saved>(damaged) is none)
@@ -52,7 +52,7 @@ test "a damaged save is either played on from, or said to be unreadable" (at: u1
 test "a save that was edited by hand never breaks the page" (progress: Progress, lesson: u8) {
   set_time_limit(120s)
   chosen = OvenNumber(1 + Int(lesson) % lessons.size)
-  tab = open_bakery(address: "/?oven={chosen}")
+  tab = open_oven(chosen)
   tab.store(:local, "bakery", json.encode(Saved { ovens: Map.of([chosen], n => (n, progress)) }))
   tab.reload()
   for name in ["left", "up", "down", "z"] { tab.press(name) }

@@ -1,6 +1,7 @@
 import test_tabs { BrowserTab, css, open_tab }
 import ./rules/blueprint { Bay, Blueprint }
-import ./rules/oven { spell }
+import ./rules/oven { Move, spell }
+import ./rules/puzzles { OvenNumber, puzzle }
 import ./words { bay_name, mechanism_name, move_name }
 
 // Sound is turned off, since only Chromium can play it, and the simulated browser is quicker.
@@ -10,9 +11,42 @@ pub fn open_bakery(address: Str = "/", browser: Str = "player") -> BrowserTab {
   tab
 }
 
+pub fn open_oven(number: OvenNumber) -> BrowserTab { open_bakery(address: "/?oven={number}") }
+
+// The oven has just been matched, so its order is on the ticket.
+pub fn open_order(number: OvenNumber, experiments: Str = "") -> BrowserTab {
+  tab = open_oven(number)
+  play(tab, experiments)
+  match_oven(tab, number)
+  tab
+}
+
+pub fn open_receipt(number: OvenNumber, recipe: Str) -> BrowserTab {
+  tab = open_order(number)
+  play(tab, recipe)
+  tab
+}
+
+pub fn play_moves(tab: BrowserTab, moves: [Move]) {
+  for move in moves { tab.click(move_name(move)) }
+}
+
 // Presses the buttons for moves that are written as `spell` reads them.
-pub fn play(tab: BrowserTab, letters: Str) {
-  for move in spell(letters) { tab.click(move_name(move)) }
+pub fn play(tab: BrowserTab, letters: Str) { play_moves(tab, spell(letters)) }
+
+pub fn choose_from_list(tab: BrowserTab, name: Str) {
+  tab.click("Ovens")
+  tab.click(css(".oven-list a", showing: name))
+}
+
+pub fn brick_up(tab: BrowserTab) {
+  for label in ["Ovens", "Brick this one up again", "Brick it up"] { tab.click(label) }
+}
+
+// The baker only names her price the first time.
+pub fn reveal_first_piece(tab: BrowserTab) {
+  tab.click("Reveal a piece")
+  tab.click("Ask her")
 }
 
 pub fn report(tab: BrowserTab) -> Text { tab.texts(css(".report")).join("") }
@@ -36,11 +70,12 @@ pub fn assemble(tab: BrowserTab, model: Blueprint) {
   }
 }
 
-pub fn match_first_oven(tab: BrowserTab) {
-  fit(tab, "Left", "rack", 3)
-  fit(tab, "Right", "chute", 2)
+pub fn hand_in(tab: BrowserTab, model: Blueprint) {
+  assemble(tab, model)
   tab.click("This is the oven")
 }
+
+pub fn match_oven(tab: BrowserTab, number: OvenNumber) { hand_in(tab, puzzle(number).blueprint) }
 
 // One of the shortest ways to fill the first oven's order, which is for B, D, A and C.
 pub const first_recipe = "LLRP LPP VP"

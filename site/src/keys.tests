@@ -1,5 +1,5 @@
 import test_tabs { css }
-import ./helpers { first_recipe, match_first_oven, open_bakery, play }
+import ./helpers { first_recipe, match_oven, open_bakery, play }
 
 with test_tabs
 
@@ -11,7 +11,7 @@ test "the arrow keys make the four moves, and Z can't erase an experiment" {
 
 test "Z undoes a move of a delivery, until it's delivered" {
   tab = open_bakery()
-  match_first_oven(tab)
+  match_oven(tab, 1)
   for name in ["left", "down", "z"] { tab.press(name) }
   expect tab.texts(css(".count strong")) == ["1 move"]
   tab.press("z")

@@ -1,9 +1,8 @@
 // What a screen reader is told of the oven and of the model.
 import test_tabs { BrowserTab, css }
-import ./helpers { assemble, fit, open_bakery, play }
+import ./helpers { assemble, fit, open_bakery, open_order, open_oven, play, play_moves }
 import ./rules/blueprint { Bay, Blueprint, chute, rack }
 import ./rules/puzzles { OvenNumber }
-import ./words
 
 with test_tabs
 
@@ -28,9 +27,7 @@ test "the open oven's label, and a running model's, give each loaf's brownness a
 }
 
 test "a rocker's label gives the side that the next swing takes from" {
-  tab = open_bakery(address: "/?oven=8")
-  assemble(tab, Blueprint(:rocker, rack(3), chute(4), middle: rack(2)))
-  tab.click("This is the oven")
+  tab = open_order(8)
   play(tab, "LR")
   expect label(tab, ".bakehouse")
     == "Rocker. Left: a rack that holds 3, with A at brownness 1, and A next. Middle: a rack that holds 2. Right: a chute that holds 4, with B at brownness 0, and B next. The exit is open to the middle. The next swing takes from the left."
@@ -61,14 +58,14 @@ test "a label says what its picture shows, at every move of every lesson's order
   set_time_limit(120s)
   number = OvenNumber(each(1..=10))
   order = puzzles.order_for(number)
-  tab = open_bakery(address: "/?oven={number}")
+  tab = open_oven(number)
   assemble(tab, order.blueprint)
   for picture in [".model", ".bakehouse"] {
     expect label(tab, ".bakehouse") == walled
     if picture == ".bakehouse" { tab.click("This is the oven") }
     expect_label_to_match_drawing(tab, picture)
     for move in order.recipe {
-      tab.click(words.move_name(move))
+      play_moves(tab, [move])
       expect_label_to_match_drawing(tab, picture)
     }
   }

@@ -1,5 +1,5 @@
 import test_tabs { BrowserTab, css }
-import ./helpers { fit, open_bakery, play }
+import ./helpers { fit, open_bakery, open_oven, play, reveal_first_piece }
 
 with test_tabs
 
@@ -58,9 +58,8 @@ test "the notebook lists the pieces that are still open, until there's one suspe
 }
 
 test "all seven pieces are open at first, and a revealed piece closes none" {
-  tab = open_bakery(address: "/?oven={each(8, 9, 10)}")
-  tab.click("Reveal a piece")
-  tab.click("Ask her")
+  tab = open_oven(each(8, 9, 10))
+  reveal_first_piece(tab)
   expect tab.texts(css(".open-pieces")) == [
     "Still open: lever, left kind, left size, right kind, right size, middle kind, middle size.",
   ]
@@ -71,7 +70,7 @@ test "the middle's pieces are the last to be listed" {
     (10, "LLRVPVPLRRVVPP", "54", "left size, right size, middle kind, middle size"),
     (6, "LPLLLVPRRPRRVVP", "3", "middle size"),
   )
-  tab = open_bakery(address: "/?oven={number}")
+  tab = open_oven(number)
   play(tab, letters)
   expect tab.texts(css(".suspects strong")) == [left]
   expect tab.texts(css(".open-pieces")) == ["Still open: {open}."]
@@ -126,7 +125,7 @@ test "the notebook scrolls to the line that the verdict names, wherever that is"
 
 test "the last line stays in view as suggestions come and go" {
   set_time_limit(120s)
-  tab = open_bakery(address: "/?oven=10")
+  tab = open_oven(10)
   play(tab, "V".repeat(24) + "LR")
   for name in ["Suggest an experiment", "Run it", "Suggest an experiment", "New batch"] {
     tab.click(name)

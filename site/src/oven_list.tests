@@ -1,11 +1,11 @@
 import test_tabs { BrowserTab, css }
-import ./helpers { first_recipe, fit, match_first_oven, open_bakery, play }
+import ./helpers { choose_from_list, first_recipe, fit, match_oven, open_bakery, open_oven, play }
 
 with test_tabs
 
 test "a delivery leads to the next oven, where a later visit starts" {
   tab = open_bakery()
-  match_first_oven(tab)
+  match_oven(tab, 1)
   play(tab, first_recipe)
   tab.click("Next oven")
   expect tab.texts(css(".story h2")) == ["The Long Arm"] and tab.count(css(".wall.is-open")) == 0
@@ -21,8 +21,7 @@ test "each oven keeps its own notes and model" {
   tab = open_bakery()
   play(tab, "LL")
   fit(tab, "Left", "rack", 3)
-  tab.click("Ovens")
-  tab.click(css(".oven-list a", showing: "The Seesaw"))
+  choose_from_list(tab, "The Seesaw")
   expect tab.count(css(".oven-list")) == 0 and tab.count(css(".line")) == 0
   expect tab.texts(css(".suspects")) == ["2,430 of 2,430 ovens fit your notes."]
   expect not tab.is_visible("Middle rack")
@@ -47,13 +46,12 @@ test "a plain address, or a real oven's, says nothing" {
 
 test "an oven that doesn't exist gives way to the first undelivered, until the player moves on" {
   tab = open_bakery()
-  match_first_oven(tab)
+  match_oven(tab, 1)
   play(tab, first_recipe)
   tab.visit("/?oven=abc")
   expect tab.texts(css(".no-such-oven"))
     == ["There's no such oven, so here's The Long Arm instead."]
-  tab.click("Ovens")
-  tab.click(css(".oven-list a", showing: "The Seesaw"))
+  choose_from_list(tab, "The Seesaw")
   expect tab.count(css(".no-such-oven")) == 0
   tab.back()
   expect tab.texts(css(".story h2")) == ["The Long Arm"] and tab.count(css(".no-such-oven")) == 0
@@ -72,10 +70,10 @@ test "a stranger's oven is the same for a friend, and is listed once it's been t
 }
 
 test "bricking an oven up asks first, and forgets only that oven" {
-  tab = open_bakery(address: "/?oven=2")
+  tab = open_oven(2)
   play(tab, "L")
   tab.visit("/?oven=1")
-  match_first_oven(tab)
+  match_oven(tab, 1)
   tab.click("Ovens")
   tab.click("Brick this one up again")
   tab.click("Cancel")
@@ -95,7 +93,7 @@ test "two tabs take turns at one oven without losing a move" {
   }
 
   expect one.texts(css(".slate .tally")) == ["A B C D"]
-  match_first_oven(other)
+  match_oven(other, 1)
   play(one, "L")
   expect other.texts(css(".count strong")) == ["1 move"]
 }
@@ -125,19 +123,18 @@ fn try_doing(tab: BrowserTab, doing: Doing) {
       fit(tab, "Right", "chute", 3)
       if tab.is_enabled("This is the oven") { tab.click("This is the oven") }
     }
-    :guess_right => match_first_oven(tab)
+    :guess_right => match_oven(tab, 1)
   }
 }
 
 test "nothing that's done at one oven shows at another" (doings: Doings) {
   set_time_limit(120s)
-  tab = open_bakery(address: "/?oven=2")
+  tab = open_oven(2)
   fit(tab, "Left", "rack", 2)
   fit(tab, "Right", "rack", 2)
   play(tab, "LL")
   as_it_was = tab.screen()
-  tab.click("Ovens")
-  tab.click(css(".oven-list a", showing: "The Apprentice"))
+  choose_from_list(tab, "The Apprentice")
   for doing in doings { try_doing(tab, doing) }
   tab.back()
   expect tab.screen() == as_it_was

@@ -1,5 +1,5 @@
 import test_tabs { BrowserTab, css }
-import ./helpers { open_bakery, play, report }
+import ./helpers { open_bakery, open_oven, play, report }
 
 with test_tabs
 
@@ -51,7 +51,7 @@ test "a batch ends at loaf Z" {
 }
 
 test "the lever stays where it's swung, and a jam leaves it there" {
-  tab = open_bakery(address: "/?oven=3")
+  tab = open_oven(3)
   play(tab, "LLR")
   expect tab.count(css(".lever.is-swung")) == 0
   play(tab, "P V")

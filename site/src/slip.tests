@@ -1,5 +1,10 @@
 import test_tabs { BrowserTab, css, role }
-import ./helpers { fit, match_first_oven, open_bakery, play }
+import ./helpers {
+  brick_up, choose_from_list, fit, hand_in, match_oven, open_bakery, open_oven, play,
+  reveal_first_piece,
+}
+import ./rules/blueprint { Blueprint, chute, rack }
+import ./rules/puzzles { OvenNumber }
 
 with test_tabs
 
@@ -25,8 +30,8 @@ fn forecast(tab: BrowserTab) -> List<Text> {
   List.filled_by(answers.size, place => "{answers[place]}: {shares[place]}")
 }
 
-fn asked_after(letters: Str, number: Int = 1) -> BrowserTab {
-  tab = open_bakery(address: "/?oven={number}")
+fn asked_after(letters: Str, number: OvenNumber = 1) -> BrowserTab {
+  tab = open_oven(number)
   play(tab, letters)
   tab.click(ask)
   tab
@@ -59,8 +64,7 @@ test "the forecast has each answer's loaf and brownness, with the commonest firs
 test "the model and a revealed piece neither narrow a suggestion nor take it down" {
   tab = asked_after("")
   fit(tab, "Right", "rack", 3)
-  tab.click("Reveal a piece")
-  tab.click("Ask her")
+  reveal_first_piece(tab)
   for _ in 0..2 {
     expect plan(tab) == "LLL" and forecast(tab) == ["C goes in: 8 ovens", "C is refused: 8 ovens"]
     tab.click(ask)
@@ -69,7 +73,7 @@ test "the model and a revealed piece neither narrow a suggestion nor take it dow
 
 test "the button is disabled with one suspect, and goes at the match with its suggestion" {
   tab = asked_after("")
-  match_first_oven(tab)
+  match_oven(tab, 1)
   expect not tab.is_visible(ask) and plan(tab) == ""
   other = open_bakery(browser: "other")
   play(other, "LLL P RRR V")
@@ -80,9 +84,7 @@ test "the button is disabled with one suspect, and goes at the match with its su
 
 test "the baker's batch takes a suggestion down" {
   tab = asked_after("")
-  fit(tab, "Left", "rack", 2)
-  fit(tab, "Right", "chute", 2)
-  tab.click("This is the oven")
+  hand_in(tab, Blueprint(:flap, rack(2), chute(2)))
 
   // She has made the very moves that were suggested.
   expect tab.texts(css(".jotting")) == ["in, left", "in, left", "in, left"] and plan(tab) == ""
@@ -91,8 +93,7 @@ test "the baker's batch takes a suggestion down" {
 test "going to another oven takes a suggestion down for good, even if its notes are the same" {
   tab = asked_after("", number: 8)
   expect plan(tab) == "LP"
-  tab.click("Ovens")
-  tab.click(css(".oven-list a", showing: "The Smuggler"))
+  choose_from_list(tab, "The Smuggler")
   expect plan(tab) == ""
   tab.back()
   expect plan(tab) == ""
@@ -104,9 +105,7 @@ test "another tab's note takes a suggestion down for good, but its model doesn't
   expect plan(tab) == "LLL"
   play(other, each("L", "V"))
   expect plan(tab) == ""
-  other.click("Ovens")
-  other.click("Brick this one up again")
-  other.click("Brick it up")
+  brick_up(other)
   expect tab.count(css(".line")) == 0 and plan(tab) == ""
 }
 
@@ -134,7 +133,7 @@ test "asking and running settles the first oven, and costs no star" {
   }
 
   expect tab.count(css(".line")) == 9 and tab.is_disabled(ask)
-  match_first_oven(tab)
+  match_oven(tab, 1)
   expect tab.count(css(".wall.is-open")) == 1 and tab.count(css(".star-list .is-earned")) == 1
 }
 
@@ -198,9 +197,7 @@ test "the lever's answers are forecast too" {
 test "bricking up takes down a suggestion that was begun on empty notes" {
   tab = asked_after("")
   play(tab, "L")
-  tab.click("Ovens")
-  tab.click("Brick this one up again")
-  tab.click("Brick it up")
+  brick_up(tab)
   expect plan(tab) == ""
   play(tab, "L")
   expect plan(tab) == ""
@@ -209,7 +206,7 @@ test "bricking up takes down a suggestion that was begun on empty notes" {
 test "Run it writes nothing if another tab has moved on unheard" {
   tab = asked_after("")
   other = open_bakery(browser: "other")
-  if each(false, true) { match_first_oven(other) } else { play(other, "R") }
+  if each(false, true) { match_oven(other, 1) } else { play(other, "R") }
   saved = other.stored(:local, "bakery")
   tab.store(:local, "bakery", saved, is_heard: false)
   tab.click("Run it")
@@ -246,7 +243,7 @@ test "Run it saves just what pressing the steps would, until any lesson is settl
 // Two suspects are left, and the dough has run out. No suggestion has more steps than this one.
 test "the longest suggestion fits from 320 wide, and takes no room from the notes" {
   set_time_limit(120s)
-  tab = open_bakery(address: "/?oven=6")
+  tab = open_oven(6)
   play(tab, "LPLLLVPRRPRRVVP LLVV PPPPPP" + "RP".repeat(15))
   tab.resize(each(320, 681, 1101), 568)
   room = tab.bounding_box(css(".pages")).height

@@ -1,5 +1,5 @@
 import test_tabs { open_tab }
-import ./helpers { first_recipe, match_first_oven, play }
+import ./helpers { first_recipe, match_oven, play }
 
 with test_tabs
 
@@ -15,7 +15,7 @@ test "a game plays through with every sound in it" {
   set_time_limit(120s)
   tab = open_tab("/")
   play(tab, "P RRR")
-  match_first_oven(tab)
+  match_oven(tab, 1)
   play(tab, first_recipe)
   expect tab.is_visible("Delivered, still warm!")
 }

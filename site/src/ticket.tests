@@ -1,17 +1,15 @@
 import test_tabs { BrowserTab, css }
 import ./helpers {
-  assemble, first_recipe, fit, match_first_oven, open_bakery, play, report, shown_advice, stars,
+  first_recipe, hand_in, match_oven, open_bakery, open_order, play, play_moves, report,
+  reveal_first_piece, shown_advice, sleep_through, stars,
 }
+import ./rules/blueprint { Blueprint, rack }
 import ./rules/oven { Move, spell }
 
 with test_tabs
 
-fn open_first_order() -> BrowserTab {
-  tab = open_bakery()
-  play(tab, "LR")
-  match_first_oven(tab)
-  tab
-}
+// The experiments leave two loaves inside, which mustn't be there for the delivery.
+fn open_first_order() -> BrowserTab { open_order(1, experiments: "LR") }
 
 test "the order starts from an empty oven, and par earns all three stars" {
   tab = open_first_order()
@@ -69,10 +67,8 @@ test "a hint says what to do next or how far to go back, and costs the star for 
 
 test "a wrong guess costs the first star" {
   tab = open_bakery()
-  fit(tab, "Left", "rack", 2)
-  fit(tab, "Right", "rack", 2)
-  tab.click("This is the oven")
-  match_first_oven(tab)
+  hand_in(tab, Blueprint(:flap, rack(2), rack(2)))
+  match_oven(tab, 1)
   expect stars(tab) == [false, false, false]
 }
 
@@ -86,11 +82,7 @@ test "starting over gives another chance at par, even after a hint on the first 
 }
 
 test "a fussy customer takes a loaf only at just the right brownness" {
-  tab = open_bakery(address: "/?oven=5")
-  tab.click("Left paddle")
-  fit(tab, "Left", "turntable", 3)
-  fit(tab, "Right", "chute", 3)
-  tab.click("This is the oven")
+  tab = open_order(5)
   expect tab.texts(css(".wishes .loaf")) == ["A", "C", "E", "B", "D"]
   expect tab.texts(css(".wishes .shade"))[..2] == ["brown 4", "any shade"]
   play(tab, "RLRP")
@@ -103,7 +95,7 @@ test "a fussy customer takes a loaf only at just the right brownness" {
 test "a question left open in another tab can't take back the star for matching unaided" {
   (asking, matching) = (open_bakery(), open_bakery())
   asking.click("Reveal a piece")
-  match_first_oven(matching)
+  match_oven(matching, 1)
   expect stars(matching) == [true, false, false]
   asking.click("Ask her")
   expect stars(matching) == [true, false, false] and stars(asking) == [true, false, false]
@@ -121,9 +113,8 @@ test "neither an undo nor a reload wipes out a hint" {
 
 test "a revealed piece costs the first star" {
   tab = open_bakery()
-  tab.click("Reveal a piece")
-  tab.click("Ask her")
-  match_first_oven(tab)
+  reveal_first_piece(tab)
+  match_oven(tab, 1)
   play(tab, first_recipe)
   expect stars(tab) == [false, true, true]
 }
@@ -132,11 +123,9 @@ test "each lesson can be matched with its own buttons, and delivered for three s
   set_time_limit(120s)
   number = OvenNumber(each(1..=10))
   order = puzzles.order_for(number)
-  tab = open_bakery(address: "/?oven={number}")
-  assemble(tab, order.blueprint)
-  tab.click("This is the oven")
+  tab = open_order(number)
   expect tab.texts(css(".count > *")) == ["0 moves", "Par is {order.recipe.size}"]
-  for move in order.recipe { tab.click(words.move_name(move)) }
+  play_moves(tab, order.recipe)
 
   // The loaves cool on the board from left to right, just as the ticket lists them.
   cooling = List.filled_by(order.wishes.size, place => {
@@ -152,7 +141,7 @@ test "a hint goes when its tab wakes to find other moves, even if there are as m
   play(tab, "LL")
   tab.click("Hint")
   expect shown_advice(tab) == "The baker's next move: load right."
-  _ = helpers.sleep_through(tab, other => {
+  _ = sleep_through(tab, other => {
     for _ in 0..2 { other.click("Undo") }
     play(other, "RR")
   })
@@ -177,7 +166,7 @@ test "a tab that wakes shows the delivery as it now is, with no hint or with the
   tab = open_first_order()
   for (move, _) in swaps { attempt(tab, move) }
   tab.click("Hint")
-  awake = helpers.sleep_through(tab, other => {
+  awake = sleep_through(tab, other => {
     other.click("Start over")
     other.click("Hint")
     for (_, move) in swaps { attempt(other, move) }

@@ -1,5 +1,5 @@
 import test_tabs { css }
-import ./helpers { fit, open_bakery, play }
+import ./helpers { fit, open_bakery, open_oven, play }
 
 with test_tabs
 
@@ -18,7 +18,7 @@ test "the model is drawn from the parts that are chosen, and is kept" {
 }
 
 test "the rocker's arrow and the trapdoor's way out follow the model as it runs" {
-  tab = open_bakery(address: "/?oven=8")
+  tab = open_oven(8)
   tab.click("Rocker")
   for bay in ["Left", "Middle", "Right"] { fit(tab, bay, "turntable", 4) }
   expect tab.attribute(css(".pusher.from-left"), "transform") == "translate(290 258) scale(1 1)"

@@ -68,6 +68,7 @@ test summary {
   11          => "right_paddle, chute 4, chute 3: B D5 A E C in 12"
   12          => "rocker, chute 2, turntable 4, rack 4: D7 B F7 C E A in 18"
   13          => "rocker, rack 4, chute 2, chute 3: B F C E D A in 19"
+  24          => "rocker, chute 2, turntable 4, chute 3: C5 A E9 B F D in 18"
   4711        => "left_trapdoor, turntable 2, turntable 2, rack 3: A2 C E B D6 in 12"
   99_010      => "left_trapdoor, rack 2, chute 2, rack 2: B3 D2 A E C in 13"
   123_456_789 => "rocker, chute 4, rack 2, chute 3: D B9 E C A in 16"
