@@ -3,7 +3,7 @@ import json
 import test_tabs { BrowserTab, css }
 import ./helpers {
   backwards_recipe, brick_up, first_recipe, match_oven, open_bakery, open_order, open_oven,
-  open_receipt, play, play_moves, report, shown_advice, sleep_through, stars,
+  open_receipt, play, play_moves, report, shown_advice, sleep_through, stars, tenth_recipe,
 }
 import ./rules/oven { spell }
 import ./rules/puzzles
@@ -71,6 +71,24 @@ test "the receipt goes by the moves alone, and Bake it again starts the backward
   tab.click("Hint")
   play(tab, "P" + backwards_recipe)
   expect shown_advice(tab) == "Delivered backwards, in par!"
+}
+
+test "one move over par is said in the singular" {
+  tab = open_receipt(2, "RLRR PV PPP")
+  tab.click("Now backwards")
+  play(tab, "V RP RRPP RP")
+  expect shown_advice(tab) == "Delivered backwards, 1 move over par."
+}
+
+test "the last lesson's backwards receipt says nothing of a master baker, and leads to oven 11" {
+  tab = open_receipt(10, tenth_recipe)
+  tab.click("Now backwards")
+  expect ticket(tab) == "B E A F D C, 0 moves, Par is 18"
+  play(tab, "LLLRR VVRP VVPPP VVPP")
+  expect shown_advice(tab) == "Delivered backwards, in par!"
+  expect not tab.has_text(css(".ticket"), "master baker")
+  tab.click("Next oven")
+  expect tab.texts(css(".story h2")) == ["Oven No. 11"]
 }
 
 test "par on the backwards tray doesn't earn the star that the first order missed" {

@@ -1,7 +1,7 @@
 import test_tabs { BrowserTab, css }
 import ./helpers {
   choose_from_list, fit, hand_in, match_oven, open_bakery, open_oven, play, reveal_first_piece,
-  stars,
+  stars, verdict,
 }
 import ./rules/blueprint { Blueprint, chute, rack }
 
@@ -49,6 +49,23 @@ test "the baker reveals a piece at a time, once the player has agreed to the pri
   expect tab.texts(css(".workbench [aria-pressed=true]")) == ["Flap", "Rack", "3", "Chute", "2"]
   tab.click("Reveal a piece")
   expect tab.is_visible("“I wouldn't change a thing.”")
+}
+
+test "she reveals the lever first and the middle last, and then a guess has no star to cost" {
+  tab = open_oven(6)
+  reveal_first_piece(tab)
+  expect tab.is_visible("“The lever works the left trapdoor.”")
+  for remark in [
+    "“The left one is a chute that holds 3.”",
+    "“The right one is a chute that holds 2.”",
+    "“The middle one is a rack that holds 3.”",
+    "“I wouldn't change a thing.”",
+  ] {
+    tab.click("Reveal a piece")
+    expect tab.is_visible(remark)
+  }
+
+  expect verdict(tab) == "Your model fits your notes, but so do 539 other ovens."
 }
 
 test "going back to another oven withdraws a question to the baker, and costs nothing there" {

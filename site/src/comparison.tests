@@ -1,9 +1,7 @@
 import test_tabs { BrowserTab, css }
-import ./helpers { fit, open_bakery, play }
+import ./helpers { fit, open_bakery, play, verdict }
 
 with test_tabs
-
-fn verdict(tab: BrowserTab) -> Text { tab.texts(css(".verdict")).join("") }
 
 fn spot(tab: BrowserTab, letter: Str) -> Text? {
   tab.attribute(css(".model .is-inside", showing: letter), "transform")

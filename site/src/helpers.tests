@@ -53,6 +53,8 @@ pub fn report(tab: BrowserTab) -> Text { tab.texts(css(".report")).join("") }
 
 pub fn shown_advice(tab: BrowserTab) -> Text { tab.texts(css(".advice")).join("") }
 
+pub fn verdict(tab: BrowserTab) -> Text { tab.texts(css(".verdict")).join("") }
+
 pub fn stars(tab: BrowserTab) -> List<Bool> {
   [1, 2, 3].map(place => tab.count(css(".star-list .is-earned:nth-child({place})")) == 1)
 }
@@ -79,6 +81,9 @@ pub fn match_oven(tab: BrowserTab, number: OvenNumber) { hand_in(tab, puzzle(num
 
 // One of the shortest ways to fill the first oven's order, which is for B, D, A and C.
 pub const first_recipe = "LLRP LPP VP"
+
+// One of the shortest ways to fill the last lesson's order.
+pub const tenth_recipe = "LLRV LLVR VPVP VPPV VPP"
 
 // One of the shortest ways to fill the first oven's order backwards.
 pub const backwards_recipe = "LRL PP LP VP"

@@ -1,5 +1,8 @@
 import test_tabs { BrowserTab, css }
-import ./helpers { choose_from_list, first_recipe, fit, match_oven, open_bakery, open_oven, play }
+import ./helpers {
+  choose_from_list, first_recipe, fit, match_oven, open_bakery, open_oven, play, play_moves,
+}
+import ./rules/puzzles { OvenNumber, order_for }
 
 with test_tabs
 
@@ -55,6 +58,27 @@ test "an oven that doesn't exist gives way to the first undelivered, until the p
   expect tab.count(css(".no-such-oven")) == 0
   tab.back()
   expect tab.texts(css(".story h2")) == ["The Long Arm"] and tab.count(css(".no-such-oven")) == 0
+}
+
+test "after the ten lessons, a plain address opens the first, until a stranger's oven is begun" {
+  set_time_limit(120s)
+  tab = open_bakery()
+  for lesson in 1..=10 {
+    number = OvenNumber(lesson)
+    match_oven(tab, number)
+    play_moves(tab, order_for(number).recipe)
+    tab.click("Next oven")
+  }
+
+  tab.visit("/")
+  expect tab.address() == "/?oven=1"
+  tab.visit("/?oven=4711")
+  play(tab, "L")
+  tab.visit("/")
+  expect tab.address() == "/?oven=4711"
+  tab.visit("/?oven=rye")
+  expect tab.texts(css(".no-such-oven"))
+    == ["There's no such oven, so here's Oven No. 4711 instead."]
 }
 
 test "a stranger's oven is the same for a friend, and is listed once it's been tried" {

@@ -1,7 +1,7 @@
 import test_tabs { BrowserTab, css }
 import ./helpers {
   first_recipe, hand_in, match_oven, open_bakery, open_order, play, play_moves, report,
-  reveal_first_piece, shown_advice, sleep_through, stars,
+  reveal_first_piece, shown_advice, sleep_through, stars, tenth_recipe,
 }
 import ./rules/blueprint { Blueprint, rack }
 import ./rules/oven { Move, spell }
@@ -208,4 +208,23 @@ test "the ticket's marks are true of the loaves that have come out" (start: u8, 
   expect tab.texts(css(".wishes .is-met .loaf")) == wanted[..right]
   expect tab.texts(css(".wishes .is-missed .loaf")) == missed
   expect tab.texts(css(".wishes [aria-current] .loaf")) == current
+}
+
+test "the last lesson has a fussy customer, and makes a master baker" {
+  tab = open_order(10)
+  expect report(tab) == "The wall is down, the oven is empty, and a customer is waiting."
+  expect shown_advice(tab)
+    == "A loaf's tag is its brownness now. The pull that brings it out adds one more."
+  play(tab, tenth_recipe)
+  expect shown_advice(tab) == "You're a master baker!" and stars(tab) == [true, true, true]
+}
+
+test "a load with no dough left isn't counted, and Undo takes back the move before it" {
+  tab = open_order(1)
+  play(tab, "LLRP LR")
+  expect report(tab) == "There's no dough left to load."
+  expect tab.texts(css(".count strong")) == ["5 moves"]
+  tab.click("Undo")
+  expect tab.texts(css(".count strong")) == ["4 moves"]
+  expect tab.texts(css(".wishes .is-met .loaf")) == ["B"]
 }

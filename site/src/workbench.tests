@@ -34,3 +34,14 @@ test "the rocker's arrow and the trapdoor's way out follow the model as it runs"
   play(tab, "P")
   expect tab.count(css(".model .current.from-right")) == 1
 }
+
+test "the middle's part is kept while the lever has no use for it, even over a reload" {
+  tab = open_oven(8)
+  tab.click("Rocker")
+  fit(tab, "Middle", "turntable", 4)
+  tab.click("Flap")
+  expect not tab.is_visible("Middle turntable") and not tab.is_visible("Middle holds 4")
+  tab.reload()
+  tab.click("Left trapdoor")
+  expect tab.texts(css("[aria-label='Middle bay'] [aria-pressed=true]")) == ["Turntable", "4"]
+}
