@@ -15,9 +15,18 @@ import time
 MOVES = {"L": "load_left", "R": "load_right", "V": "lever", "P": "pull"}
 LABELS = {"load_left": "Load left", "load_right": "Load right", "lever": "Work lever", "pull": "Pull a loaf"}
 
+# Shortest ways to fill the first oven's order, and to fill it backwards.
+FIRST_RECIPE = "LLRP LPP VP"
+BACKWARDS_RECIPE = "LRL PP LP VP"
+
 
 def spell(letters):
     return [MOVES[letter] for letter in letters.replace(" ", "")]
+
+
+def matched(letters):
+    """An oven's saved progress, once it has been matched and its delivery has had these moves."""
+    return {"study": {"is_matched": True}, "delivery": {"attempts": spell(letters)}}
 
 
 class Site(http.server.SimpleHTTPRequestHandler):
@@ -104,9 +113,15 @@ class Tab:
         for move in spell(letters):
             self.click(LABELS[move])
 
-    def match_first_oven(self):
+    def stars(self):
+        return self.run("document.querySelectorAll('.star-list .is-earned').length")
+
+    def deliver_first_order(self):
+        """Plays the first oven by its buttons, from nothing saved to its receipt."""
+        self.resume(1, {})
         for label in ["Left rack", "Left holds 3", "Right chute", "Right holds 2", "This is the oven"]:
             self.click(label)
+        self.play(FIRST_RECIPE)
 
 
 @contextlib.contextmanager

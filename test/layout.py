@@ -10,7 +10,7 @@ import json
 import pathlib
 import sys
 
-from chromium import LABELS, open_tab, spell
+from chromium import BACKWARDS_RECIPE, LABELS, matched, open_tab, spell
 
 FAULTS = (pathlib.Path(__file__).parent / "layout_faults.js").read_text()
 IS_EVERY_WIDTH = "--every-width" in sys.argv
@@ -27,11 +27,7 @@ def study(letters, mechanism=None):
     return {"study": {"current": {"moves": spell(letters)}, "draft": draft}}
 
 
-def delivery(letters):
-    return {"study": {"is_matched": True}, "delivery": {"attempts": spell(letters)}}
-
-
-DELIVERED = delivery("LLRV LLVR VPVP VPPV VPP")
+DELIVERED = matched("LLRV LLVR VPVP VPPV VPP")
 
 # Each has a name, an oven, its saved progress, and the buttons to press and moves to play there.
 SCREENS = [
@@ -40,10 +36,10 @@ SCREENS = [
     ("a stranger's study", 999_999_999, study("LRV", "right_trapdoor"), ["Suggest an experiment"], ""),
     ("the longest suggestion", 6, study("LPLLLVPRRPRRVVP LLVV PPPPPP" + "RP" * 15), ["Suggest an experiment"], ""),
     ("a revealed piece", 10, {}, ["Reveal a piece", "Ask her"], ""),
-    ("a fussy tray", 10, delivery("LLRV"), ["Hint"], ""),
-    ("a spoiled tray", 9, delivery("L" + "V" * 120 + "P"), [], ""),
+    ("a fussy tray", 10, matched("LLRV"), ["Hint"], ""),
+    ("a spoiled tray", 9, matched("L" + "V" * 120 + "P"), [], ""),
     ("a receipt", 10, DELIVERED, [], ""),
-    ("a receipt with no backwards tray", 11, delivery("RLRL VLPV PPPP"), [], ""),
+    ("a receipt with no backwards tray", 11, matched("RLRL VLPV PPPP"), [], ""),
     ("the backwards tray", 10, DELIVERED, ["Now backwards"], "LL"),
     ("the backwards receipt", 10, DELIVERED, ["Now backwards"], "VV LLLRR VVRP VVPPP VVPP"),
     ("the list of ovens", 1, {}, ["Ovens"], ""),
@@ -63,13 +59,11 @@ def resize(tab, width, height, is_touch=False):
 
 def check_both_trays(tab):
     resize(tab, 1024, 768)
-    tab.resume(1, {})
-    tab.match_first_oven()
-    tab.play("LLRP LPP VP")
+    tab.deliver_first_order()
     assert tab.text(".count strong") == "9 moves", tab.text(".count strong")
-    assert tab.run("document.querySelectorAll('.star-list .is-earned').length") == 3
+    assert tab.stars() == 3
     tab.click("Now backwards")
-    tab.play("LRL PP LP VP")
+    tab.play(BACKWARDS_RECIPE)
     assert tab.text(".advice") == "Delivered backwards, in par!"
 
 

@@ -4,16 +4,16 @@
 Chromium keeps a page alive behind its Back button. A page test's Back always loads it afresh, so
 this drives Chromium itself.
 """
-from chromium import open_tab, spell
+from chromium import BACKWARDS_RECIPE, FIRST_RECIPE, matched, open_tab
 
-DELIVERED = {"study": {"is_matched": True}, "delivery": {"attempts": spell("LLRP LPP VP")}}
+DELIVERED = matched(FIRST_RECIPE)
 
 # What the page shows but doesn't save. Each has an address, oven 1's saved progress, and the buttons
 # to press and moves to play.
 UNSAVED = [
     ("?oven=1", DELIVERED, ["Now backwards"], ""),
     ("?oven=1", DELIVERED, ["Now backwards", "Hint"], ""),
-    ("?oven=1", DELIVERED, ["Now backwards"], "LRL PP LP VP"),
+    ("?oven=1", DELIVERED, ["Now backwards"], BACKWARDS_RECIPE),
     ("?oven=1", {}, ["Suggest an experiment"], "L"),
     ("?oven=1", {}, ["Suggest an experiment", "Run it"], ""),
     ("?oven=rye", {}, [], ""),
@@ -41,14 +41,11 @@ def leave_and_return(tab, address):
 
 
 def ticket(tab):
-    stars = tab.run("document.querySelectorAll('.star-list .is-earned').length")
-    return f"{tab.text('.wishes .loaf')}, {tab.text('.count strong')}, {stars} stars"
+    return f"{tab.text('.wishes .loaf')}, {tab.text('.count strong')}, {tab.stars()} stars"
 
 
 def check_backwards_tray(tab):
-    tab.resume(1, {})
-    tab.match_first_oven()
-    tab.play("LLRP LPP VP")
+    tab.deliver_first_order()
     tab.click("Now backwards")
     tab.play("LR")
     look_at_another_tab(tab)

@@ -6,7 +6,7 @@ time, which a busy machine doesn't add to.
 """
 import random
 
-from chromium import open_tab, spell
+from chromium import matched, open_tab, spell
 
 # Of thousands of random games, this one took the most searching: two suspects, and little dough.
 DEEPEST = [
@@ -52,7 +52,7 @@ def check_suggestions(tab):
 
 
 def quick_hint(tab, number, letters):
-    tab.resume(number, {"study": {"is_matched": True}, "delivery": {"attempts": spell(letters)}})
+    tab.resume(number, matched(letters))
     tab.settle()
     before = seconds_worked(tab)
     tab.click("Hint")
