@@ -26,23 +26,6 @@ test "the fullest screens fit a small phone" {
   expect not tab.overflows_horizontally(css("html"))
 }
 
-test "the notebook keeps its latest line in view" {
-  set_time_limit(120s)
-  tab = open_bakery()
-  tab.resize(390, 800)
-  for _ in 0..10 { tab.press("up") }
-  (pages, line) = (tab.bounding_box(css(".pages")), tab.bounding_box(css("li:last-child > .line")))
-  expect pages.y < line.y and line.y + line.height <= pages.y + pages.height
-}
-
-test "a save that can't be read starts a new game" {
-  tab = open_bakery()
-  tab.store(:local, "bakery", `{"ovens":[[1,{"study":{"draft":{"left":{"capacity":9}}}}]]}`)
-  tab.reload()
-  play(tab, "L")
-  expect tab.texts(css(".jotting")) == ["in, left"]
-}
-
 test "clicking about at random never breaks the page" {
   set_time_limit(120s)
   tab = open_bakery()
@@ -131,15 +114,4 @@ test "the notebook is clear of the oven on a tablet" {
   set_time_limit(120s)
   (width, height) = each((700, 900), (1130, 800))
   expect not covers_oven(open_touch_screen(10, width, height), ".notebook")
-}
-
-test "the player is told of a save that can't be read, before a move replaces it" {
-  tab = open_bakery()
-  expect tab.count(css(".unreadable")) == 0
-  damaged = `{"ovens":[[1,{"has_delivered":true}],[2,{"study":{"current":{"moves":["knead"]}}}]]}`
-  tab.store(:local, "bakery", damaged)
-  tab.reload()
-  expect tab.count(css(".unreadable")) == 1 and tab.stored(:local, "bakery") == damaged
-  play(tab, "L")
-  expect tab.count(css(".unreadable")) == 0 and tab.stored(:local, "bakery.unread") == damaged
 }

@@ -37,6 +37,25 @@ test "an old save of a delivery can be finished in par, even at the very last ov
   expect tab.is_visible("Bake it again") and tab.count(css(".ticket a")) == 0
 }
 
+test "a save that can't be read starts a new game" {
+  tab = open_bakery()
+  tab.store(:local, "bakery", `{"ovens":[[1,{"study":{"draft":{"left":{"capacity":9}}}}]]}`)
+  tab.reload()
+  helpers.play(tab, "L")
+  expect tab.texts(css(".jotting")) == ["in, left"]
+}
+
+test "the player is told of a save that can't be read, before a move replaces it" {
+  tab = open_bakery()
+  expect tab.count(css(".unreadable")) == 0
+  damaged = `{"ovens":[[1,{"has_delivered":true}],[2,{"study":{"current":{"moves":["knead"]}}}]]}`
+  tab.store(:local, "bakery", damaged)
+  tab.reload()
+  expect tab.count(css(".unreadable")) == 1 and tab.stored(:local, "bakery") == damaged
+  helpers.play(tab, "L")
+  expect tab.count(css(".unreadable")) == 0 and tab.stored(:local, "bakery.unread") == damaged
+}
+
 test "a damaged save is either played on from, or said to be unreadable" (at: u16, length: u8) {
   set_time_limit(120s)
   start = Int(at) % first_save.size

@@ -78,10 +78,18 @@ test "the middle's pieces are the last to be listed" {
 
 fn is_in_view(tab: BrowserTab, line: Str) -> Bool {
   (pages, box) = (tab.bounding_box(css(".pages")), tab.bounding_box(css(line)))
-  pages.y <= box.y and box.y + box.height <= pages.y + pages.height
+  pages.y < box.y and box.y + box.height <= pages.y + pages.height
 }
 
 const last_line = "ol:last-of-type > li:last-child > .line"
+
+test "the notebook keeps its latest line in view" {
+  set_time_limit(120s)
+  tab = open_bakery()
+  tab.resize(390, 800)
+  for _ in 0..10 { tab.press("up") }
+  expect is_in_view(tab, last_line)
+}
 
 test "a model that disagrees scrolls the notebook to that line, and a new note to the end" {
   set_time_limit(120s)
