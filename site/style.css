@@ -62,7 +62,8 @@ h2, h3 { font-family: var(--font-heading); }
 /* In their usual corner, toasts would cover the buttons that raise them. */
 .toasts { --toasts-inset: 2.75rem 1rem auto auto; }
 
-/* The panels are sized by the browser's font, so the limits here and in their own styles are too. */
+/* The panels are sized by the browser's font, so the limits here and in their own styles are too.
+   A max-width includes its limit, so "under 20em" is written as 19.95em, a pixel or so less. */
 @media (max-width: 68.75em) {
   .top-bar p { display: none; }
   .study { grid-template-columns: minmax(0, 1fr) 16rem; }

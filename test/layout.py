@@ -1,9 +1,13 @@
 #!/usr/bin/env python3
 """Checks the built page's layout, with touch and a mouse, and with the browser's font enlarged.
 
-A page test can't change the font, so this drives Chromium itself. It tries each side of every limit
-in the style sheets, where a layout is tightest, and some widths between. With --every-width it tries
-them all, with each font from 16 to 20, which takes about twenty minutes.
+This is the wide search for a panel that covers another, or for something that spills out of one. A
+page test can't change the font, so it drives Chromium itself. What spills inside a dialog, and
+playing by touch, are left to site/src/layout.tests, which keeps to the usual font.
+
+It tries each side of every limit in the style sheets, where a layout is tightest, and some widths
+between. With --every-width it tries them all, with each font from 16 to 20, which takes about twenty
+minutes.
 """
 import concurrent.futures
 import json
@@ -58,6 +62,7 @@ def resize(tab, width, height, is_touch=False):
 
 
 def check_both_trays(tab):
+    """The search presses buttons by script. These are real clicks, which miss one that's covered."""
     resize(tab, 1024, 768)
     tab.deliver_first_order()
     assert tab.text(".count strong") == "9 moves", tab.text(".count strong")
@@ -68,6 +73,7 @@ def check_both_trays(tab):
 
 
 def check_small_phone(tab):
+    """The search resizes a frame, and this is the window itself."""
     resize(tab, 360, 740)
     tab.resume(10, {})
     assert tab.run("document.documentElement.scrollWidth <= document.documentElement.clientWidth")

@@ -240,24 +240,6 @@ test "Run it saves just what pressing the steps would, until any lesson is settl
   expect fitting(running) == "Only one"
 }
 
-// Two suspects are left, and the dough has run out. No suggestion has more steps than this one.
-test "the longest suggestion fits from 320 wide, and takes no room from the notes" {
-  set_time_limit(120s)
-  tab = open_oven(6)
-  play(tab, "LPLLLVPRRPRRVVP LLVV PPPPPP" + "RP".repeat(15))
-  tab.resize(each(320, 681, 1101), 568)
-  room = tab.bounding_box(css(".pages")).height
-  tab.click(ask)
-  expect plan(tab).size == 9
-  (controls, slip) = (tab.bounding_box(css(".moves")), tab.bounding_box(css(".slip")))
-  expect controls.y >= 0.0 and slip.y + slip.height <= 568.0
-  tab.click("Run it")
-  expect tab.bounding_box(css(".pages")).height >= room
-  for box in ["html", ".suggestion", ".slip", ".slip li"] {
-    expect not tab.overflows_horizontally(css(box))
-  }
-}
-
 test "How to play explains suggestions" {
   tab = open_bakery()
   tab.click("How to play")

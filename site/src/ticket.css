@@ -58,11 +58,13 @@ strong.shade { color: #8f2f12; }
 .buttons > * { flex: 1; min-height: 2.6rem; padding-inline: 0.4rem; }
 .buttons .one-way { min-height: 0; margin: 0; font-size: 0.85rem; text-align: center; color: #6b5440; }
 
+/* Under 22.5em, which is a phone that's narrower than 360 pixels at the usual font. */
 @media (max-width: 22.45em) {
   .ticket { padding-inline: 0.5rem; }
   .wishes { gap: 0.2rem; }
 }
 
+/* Under 20em, which takes a large font on a small phone, the cards go in two rows. */
 @media (max-width: 19.95em) {
   .wishes { display: grid; grid-template-columns: repeat(3, 1fr); gap: 0.7rem 0.3rem; }
 }

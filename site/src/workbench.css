@@ -68,6 +68,7 @@ h3 { margin: 0; font-size: 1.15rem; }
   .options button { padding: 0 0.15rem; }
 }
 
+/* Under 22.5em, which is a phone that's narrower than 360 pixels at the usual font. */
 @media (max-width: 22.45em) {
   .chooser { gap: 0.25rem; }
   .name { width: 2.6rem; }
@@ -76,7 +77,7 @@ h3 { margin: 0; font-size: 1.15rem; }
   .options button { min-width: 1.6rem; }
 }
 
-/* With a large font on a small phone, a part's size goes under its kind. */
+/* Under 20em, which takes a large font on a small phone, a part's size goes under its kind. */
 @media (max-width: 19.95em) {
   .chooser { display: grid; grid-template-columns: auto 1fr; }
   .holds { display: block; }

@@ -15,7 +15,8 @@ text { font: 700 18px var(--font-heading); text-anchor: middle; fill: #301604; }
 .flight { pointer-events: none; }
 .vanishes { opacity: 0; }
 
-/* The numbers are drawn larger in a small picture: on a phone, or in a narrow column. */
+/* The numbers are drawn larger in a small picture: on a phone, or in a narrow column. They
+   scale with the picture and not with the browser's font, so these limits alone are in pixels. */
 .timer > *, .brownness { transform-box: fill-box; transform-origin: center; }
 @media (max-width: 560px) { .timer > *, .brownness { scale: 1.25; } }
 @container (max-width: 440px) { .timer > *, .brownness { scale: 1.25; } }
