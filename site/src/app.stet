@@ -2,12 +2,14 @@
 import icons { Icon }
 import widgets/dialog
 import widgets/toasts
+import ./address
 import ./game
 import ./guide { Help, PartsKey }
 import ./keys
 import ./notebook { Notebook }
 import ./oven_list { OvenList }
 import ./oven_panel { OvenPanel }
+import ./save
 import ./slip { Slip }
 import ./sound
 import ./ticket { Ticket }
@@ -15,8 +17,8 @@ import ./workbench { Workbench }
 
 // Progress is only wiped once the player has agreed, and every other change to it goes through the
 // one function that's proved to keep the stars.
-claim before game.forget(_) { dialog.confirm returned true }
-claim never uses Storage.set except [game.change, game.forget, sound.toggle]
+claim before save.brick_up(_) { dialog.confirm returned true }
+claim never uses Storage.set except [save.change, save.brick_up, sound.toggle]
 
 view Page() {
   var is_choosing = false
@@ -44,7 +46,7 @@ view Page() {
         <Icon name={if sound.is_on { icons.volume_2 } else { icons.volume_x }}/>
       </button>
     </header>
-    <Bakery key={game.number}/>
+    <Bakery key={address.number}/>
     if @is_choosing { <OvenList on.close={@is_choosing = false}/> }
     if @is_reading_help { <Help on.close={@is_reading_help = false}/> }
     <dialog.ConfirmDialog/>
@@ -54,12 +56,12 @@ view Page() {
 
 view Bakery() {
   <main>
-    if game.is_save_unreadable {
+    if save.is_unreadable {
       <p class="unreadable alert warning" role="alert">
         "Your saved notes and stars can't be read. If you play on, every oven starts afresh."
       </p>
     }
-    if game.is_stand_in {
+    if address.is_stand_in {
       <p class="no-such-oven alert warning" role="alert">
         "There's no such oven, so here's {game.puzzle.name} instead."
       </p>

@@ -2,6 +2,7 @@
 import icons { Icon }
 import widgets/dialog
 import widgets/toasts
+import ./address
 import ./comparison
 import ./game
 import ./sound
@@ -34,7 +35,7 @@ action say(remark: Text, kind: toasts.Kind = :info) {
 
 // Over another oven, her words would be a false clue. Over an open one, they're out of date.
 task fall_silent {
-  restart on game.number, game.is_matched
+  restart on address.number, game.is_matched
 
   say.stop()
 }
@@ -52,7 +53,7 @@ fn submit() {
 }
 
 fn ask_for_part() {
-  number = game.number
+  number = address.number
   if not game.study.had_help {
     is_sure = await dialog.confirm(
       "Ask the baker?",
@@ -61,7 +62,7 @@ fn ask_for_part() {
     )
 
     // Back may have gone to another oven while the question was open.
-    if not is_sure or game.number != number { return }
+    if not is_sure or address.number != number { return }
   }
 
   say(match game.ask_for_part() {

@@ -1,4 +1,5 @@
 // The player's model, run through the moves in the notebook.
+import ./address
 import ./game
 import ./picture/flights { Scene }
 import ./rules/notes { Disagreement, batch_size, first_disagreement }
@@ -33,7 +34,7 @@ pub fn pick(bookmark: Bookmark) {
 }
 
 task forget_pick {
-  restart on game.number, game.batch_notes
+  restart on address.number, game.batch_notes
 
   @picked = none
 }

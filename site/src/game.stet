@@ -1,8 +1,6 @@
-// The oven that's being played, and the player's progress with it, which is saved in the browser.
+// The oven that's being played, and the player's progress with it.
 import browser
-import json { Json }
-import router
-import storage
+import ./address
 import ./picture/flights { Scene }
 import ./rules/blueprint { Bay, Capacity, Kind, Mechanism }
 import ./rules/delivery { Delivery }
@@ -12,79 +10,17 @@ import ./rules/notes { batch_size, suspects_among }
 import ./rules/order { Order }
 import ./rules/oven { Move, Oven }
 import ./rules/progress { Progress }
-import ./rules/puzzles { OvenNumber, lessons }
+import ./rules/puzzles { OvenNumber }
 import ./rules/study { Verdict }
 import ./rules/suggestion { Suggestion }
+import ./save
 import ./sound
 
-data Saved { ovens: Map<OvenNumber, Progress> = Map() }
-Saved is Json
-
-spec fn Saved.is_same_except_at(self, earlier: Saved, number: OvenNumber) -> Bool {
-  every other: OvenNumber {
-    other == number or @ovens.get(other) == earlier.ovens.get(other)
-  }
-}
-
-fn Saved.change<R: Owned>(
-  edit self,
-  number: OvenNumber,
-  make_change: pure fn(edit Progress) -> R,
-) -> R {
-  // Whatever is done at one oven, the others keep their notes and stars.
-  claim @is_same_except_at(old self, number)
-
-  @ovens.get_or_insert(number, Progress {}).change(make_change)
-}
-
-fn Saved.forget(edit self, number: OvenNumber) {
-  claim not @ovens.has(number) and @is_same_except_at(old self, number)
-
-  @ovens.retain((tried, _) => tried != number)
-}
-
-live store = storage.slot("bakery", Saved {})
-pub live is_save_unreadable = @store.is_unreadable
-
-live number_in_address = OvenNumber.of(router.query("oven")?.to_int() else 0)
-
-// The lessons, and then any other ovens that the player has tried.
-pub live known_numbers: List<OvenNumber> = List.filled_by(
-  lessons.size,
-  index => OvenNumber(index + 1),
-) + @store.value.ovens.keys().filter(tried => tried > lessons.size)
-
-pub live number: OvenNumber = @number_in_address
-  else (@known_numbers.first_where(known => not progress_of(known).has_delivered) else 1)
-
-// The oven that was opened in place of one that doesn't exist, until the player leaves it.
-var stand_in: OvenNumber? = none
-pub live is_stand_in = @stand_in == @number
-
-task forget_stand_in {
-  run while @stand_in is not none and not @is_stand_in
-
-  @stand_in = none
-}
-
-// With the oven's number in the address, a delivery doesn't move the page on, and a link can be
-// shared.
-task name_oven_in_address {
-  run while @number_in_address is none
-
-  if router.query("oven") is not none { @stand_in = @number }
-  router.replace("?oven={@number}")
-}
-
-pub live puzzle = puzzles.puzzle(@number)
-live first_order = puzzles.order_for(@number)
+pub live puzzle = puzzles.puzzle(address.number)
+live first_order = puzzles.order_for(address.number)
 pub live backwards_order = @first_order.backwards()
 
-pub fn progress_of(oven_number: OvenNumber) -> Progress {
-  @store.value.ovens.get(oven_number) else Progress {}
-}
-
-pub live progress = progress_of(@number)
+pub live progress = save.progress_of(address.number)
 pub live study = @progress.study
 pub live is_matched = @study.is_matched
 
@@ -98,7 +34,7 @@ pub live suspects = suspects_among(@candidates, @batch_notes)
 var asked: (OvenNumber, Suggestion)? = none
 
 pub live suggestion: Suggestion? = match @asked {
-  some((asked_at, given)) if asked_at == @number and given.stands_in(@study) => given
+  some((asked_at, given)) if asked_at == address.number and given.stands_in(@study) => given
   else => none
 }
 
@@ -111,7 +47,7 @@ task forget_suggestion {
 
 pub fn suggest() {
   found = best_experiment(@suspects, @study.current.moves) else return
-  @asked = (@number, Suggestion(found, @study))
+  @asked = (address.number, Suggestion(found, @study))
 }
 
 // The backwards tray is played on a scratch copy of an oven's progress, which is never saved.
@@ -120,7 +56,7 @@ data BackwardsTray { number: OvenNumber, order: Order, original: Progress, scrat
 var begun: BackwardsTray? = none
 
 live backwards: BackwardsTray? = match @begun {
-  some(tray) if tray.number == @number and tray.original == @progress => tray
+  some(tray) if tray.number == address.number and tray.original == @progress => tray
   else => none
 }
 
@@ -136,7 +72,7 @@ task forget_backwards {
 pub fn begin_backwards() {
   wanted = @backwards_order else return
   scratch = Progress { ..@progress, delivery: Delivery {} }
-  @begun = BackwardsTray { number: @number, order: wanted, original: @progress, scratch }
+  @begun = BackwardsTray { number: address.number, order: wanted, original: @progress, scratch }
 }
 
 pub fn end_backwards() { @begun = none }
@@ -146,7 +82,6 @@ pub fn end_backwards() { @begun = none }
 task forget_on_leaving {
   loop {
     _ = await window.next_pagehide()
-    @stand_in = none
     @asked = none
     end_backwards()
   }
@@ -171,8 +106,7 @@ pub live scene = {
 
 fn change<R: Owned>(make_change: pure fn(edit Progress) -> R) -> R {
   if @is_backwards and edit @begun is some(tray) { return make_change(edit tray.scratch) }
-  playing = @number
-  @store.change(it => it.change(playing, make_change))
+  save.change(address.number, make_change)
 }
 
 // A click, a key and "Run it" all come through here, so they leave the same notes.
@@ -183,7 +117,7 @@ fn take_step(step: Step) {
     :new_batch => change(it => it.study.start_batch())
   }
 
-  @asked = followed.map(ticked => (@number, ticked))
+  @asked = followed.map(ticked => (address.number, ticked))
 }
 
 pub fn play(move: Move) {
@@ -197,7 +131,7 @@ pub fn start_batch() { take_step(:new_batch) }
 
 pub fn run_suggestion() {
   // The steps mustn't be run on notes that another tab has changed, even if this one hasn't heard.
-  @store.read_again()
+  save.read_again()
   while @suggestion?.next() is some(step) { take_step(step) }
   if @suggestion is not none and @scene.latest is some(last) { sound.accompany(last.outcome) }
 }
@@ -228,5 +162,3 @@ pub fn undo() {
 pub fn restart_delivery() { change(it => it.delivery = Delivery {}) }
 
 pub fn record_hint() { change(it => it.delivery.had_hint = true) }
-
-pub fn forget(oven_number: OvenNumber) { @store.change(it => it.forget(oven_number)) }

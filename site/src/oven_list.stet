@@ -2,8 +2,10 @@
 import icons { Icon }
 import router
 import widgets/dialog
+import ./address
 import ./game
 import ./rules/puzzles { lessons }
+import ./save
 import ./stars { StarRow }
 
 pub view OvenList(on.close) {
@@ -13,7 +15,7 @@ pub view OvenList(on.close) {
   }
 
   fn brick_up() {
-    number = game.number
+    number = address.number
     is_sure = await dialog.confirm(
       "Brick up {game.puzzle.name}?",
       detail: "Your notes, your model and your stars for this oven will be gone.",
@@ -21,7 +23,7 @@ pub view OvenList(on.close) {
       is_destructive: true,
     )
     if not is_sure { return }
-    game.forget(number)
+    save.brick_up(number)
     await on.close()
   }
 
@@ -33,18 +35,18 @@ pub view OvenList(on.close) {
       </button>
     </header>
     <ol>
-      for number in game.known_numbers {
+      for number in address.known_numbers {
         <li>
           <a
             href="?oven={number}"
-            aria-current={if number == game.number { "page" }}
+            aria-current={if number == address.number { "page" }}
             on.click={on.close()}
           >
             <span class="arch">
               if number <= lessons.size { "{number}" } else { "?" }
             </span>
             <span class="name">{puzzles.name_of(number)}</span>
-            <StarRow progress={game.progress_of(number)}/>
+            <StarRow progress={save.progress_of(number)}/>
           </a>
         </li>
       }

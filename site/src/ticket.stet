@@ -1,5 +1,6 @@
 // The customer's order, and how its delivery is going.
 import icons { Icon }
+import ./address
 import ./game
 import ./oven_panel { MoveIcon }
 import ./picture/loaves { LoafBadge }
@@ -141,7 +142,7 @@ fn praise() -> Text {
     return "Delivered backwards, in par!"
   }
 
-  if game.number == lessons.size { "You're a master baker!" } else { "Delivered, still warm!" }
+  if address.number == lessons.size { "You're a master baker!" } else { "Delivered, still warm!" }
 }
 
 view Receipt() {
@@ -150,7 +151,7 @@ view Receipt() {
     <button on.click={game.restart_delivery()}>
       <Icon name={icons.rotate_ccw}/>"Bake it again"
     </button>
-    if OvenNumber.of(game.number + 1) is some(next) {
+    if OvenNumber.of(address.number + 1) is some(next) {
       <a class="button primary" href="?oven={next}" autofocus>
         "Next oven"<Icon name={icons.arrow_right}/>
       </a>

@@ -1,5 +1,5 @@
 import test_tabs { BrowserTab, css }
-import ./helpers { open_bakery, open_oven }
+import ./helpers { open_bakery, open_oven, play }
 
 with test_tabs
 
@@ -32,7 +32,7 @@ test "an old save of a delivery can be finished in par, even at the very last ov
   expect tab.texts(css(".wishes .loaf")) == ["A", "D", "B", "C", "E"]
   expect tab.texts(css(".wishes strong.shade")) == ["brown 7", "brown 5"]
   expect tab.texts(css(".count > *")) == ["8 moves", "Par is 14"]
-  helpers.play(tab, "VV PPPP")
+  play(tab, "VV PPPP")
   expect tab.count(css(".star-list .is-earned")) == 3
   expect tab.is_visible("Bake it again") and tab.count(css(".ticket a")) == 0
 }
@@ -41,7 +41,7 @@ test "a save that can't be read starts a new game" {
   tab = open_bakery()
   tab.store(:local, "bakery", `{"ovens":[[1,{"study":{"draft":{"left":{"capacity":9}}}}]]}`)
   tab.reload()
-  helpers.play(tab, "L")
+  play(tab, "L")
   expect tab.texts(css(".jotting")) == ["in, left"]
 }
 
@@ -52,7 +52,7 @@ test "the player is told of a save that can't be read, before a move replaces it
   tab.store(:local, "bakery", damaged)
   tab.reload()
   expect tab.count(css(".unreadable")) == 1 and tab.stored(:local, "bakery") == damaged
-  helpers.play(tab, "L")
+  play(tab, "L")
   expect tab.count(css(".unreadable")) == 0 and tab.stored(:local, "bakery.unread") == damaged
 }
 
@@ -70,7 +70,7 @@ test "a damaged save is either played on from, or said to be unreadable" (at: u1
 
 test "a save that was edited by hand never breaks the page" (progress: Progress, lesson: u8) {
   set_time_limit(120s)
-  chosen = OvenNumber(1 + Int(lesson) % lessons.size)
+  chosen = OvenNumber(1 + Int(lesson) % puzzles.lessons.size)
   tab = open_oven(chosen)
   tab.store(:local, "bakery", json.encode(Saved { ovens: Map.of([chosen], n => (n, progress)) }))
   tab.reload()
