@@ -1,20 +1,20 @@
 // The oven that's being played, and the player's progress with it.
-import browser
 import ./address
 import ./picture/flights { Scene }
 import ./rules/blueprint { Bay, Capacity, Kind, Mechanism }
 import ./rules/delivery { Delivery }
 import ./rules/draft { Correction }
-import ./rules/experiment { Step, best_experiment }
+import ./rules/experiment { Step }
 import ./rules/notes { batch_size, suspects_among }
 import ./rules/order { Order }
 import ./rules/oven { Move, Oven }
 import ./rules/progress { Progress }
-import ./rules/puzzles { OvenNumber }
+import ./rules/puzzles
 import ./rules/study { Verdict }
-import ./rules/suggestion { Suggestion }
 import ./save
 import ./sound
+import ./suggesting
+import ./visit { for_this_visit }
 
 pub live puzzle = puzzles.puzzle(address.number)
 live first_order = puzzles.order_for(address.number)
@@ -30,62 +30,20 @@ pub live batch_notes = @study.notes(@puzzle.blueprint)
 pub live candidates = @puzzle.kit.blueprints()
 pub live suspects = suspects_among(@candidates, @batch_notes)
 
-// The latest suggestion, and the oven that it was asked for.
-var asked: (OvenNumber, Suggestion)? = none
-
-pub live suggestion: Suggestion? = match @asked {
-  some((asked_at, given)) if asked_at == address.number and given.stands_in(@study) => given
-  else => none
-}
-
-// Once it's down it stays down, even if the player or the notes come back to where they were.
-task forget_suggestion {
-  run while @asked is not none and @suggestion is none
-
-  @asked = none
-}
-
-pub fn suggest() {
-  found = best_experiment(@suspects, @study.current.moves) else return
-  @asked = (address.number, Suggestion(found, @study))
-}
-
 // The backwards tray is played on a scratch copy of an oven's progress, which is never saved.
-data BackwardsTray { number: OvenNumber, order: Order, original: Progress, scratch: Progress }
+data BackwardsTray { order: Order, original: Progress, scratch: Progress }
 
-var begun: BackwardsTray? = none
-
-live backwards: BackwardsTray? = match @begun {
-  some(tray) if tray.number == address.number and tray.original == @progress => tray
-  else => none
-}
-
+live begun = for_this_visit<BackwardsTray>(address.number, tray => tray.original == @progress)
+live backwards = @begun.value
 pub live is_backwards = @backwards is not none
-
-// Once it's over it stays over, even if the player or the progress come back to where they were.
-task forget_backwards {
-  run while @begun is not none and not @is_backwards
-
-  end_backwards()
-}
 
 pub fn begin_backwards() {
   wanted = @backwards_order else return
   scratch = Progress { ..@progress, delivery: Delivery {} }
-  @begun = BackwardsTray { number: address.number, order: wanted, original: @progress, scratch }
+  @begun.keep(BackwardsTray { order: wanted, original: @progress, scratch })
 }
 
-pub fn end_backwards() { @begun = none }
-
-// A browser may keep the page alive behind its Back button, so leaving has to end what a reload
-// would. Looking at another tab isn't leaving.
-task forget_on_leaving {
-  loop {
-    _ = await window.next_pagehide()
-    @asked = none
-    end_backwards()
-  }
-}
+pub fn end_backwards() { @begun.end() }
 
 // The order that's on the ticket, and its delivery.
 pub live order = @backwards?.order else @first_order
@@ -105,19 +63,20 @@ pub live scene = {
 }
 
 fn change<R: Owned>(make_change: pure fn(edit Progress) -> R) -> R {
-  if @is_backwards and edit @begun is some(tray) { return make_change(edit tray.scratch) }
-  save.change(address.number, make_change)
+  var tray = copy @backwards else return save.change(address.number, make_change)
+  answer = make_change(edit tray.scratch)
+  @begun.keep(tray)
+  answer
 }
 
 // A click, a key and "Run it" all come through here, so they leave the same notes.
 fn take_step(step: Step) {
-  (wanted, followed) = (@order, @suggestion?.after(step))
+  wanted = @order
+  suggesting.tick_off(step)
   match step {
     :press(move) => change(it => it.play(wanted, move))
     :new_batch => change(it => it.study.start_batch())
   }
-
-  @asked = followed.map(ticked => (address.number, ticked))
 }
 
 pub fn play(move: Move) {
@@ -132,8 +91,8 @@ pub fn start_batch() { take_step(:new_batch) }
 pub fn run_suggestion() {
   // The steps mustn't be run on notes that another tab has changed, even if this one hasn't heard.
   save.read_again()
-  while @suggestion?.next() is some(step) { take_step(step) }
-  if @suggestion is not none and @scene.latest is some(last) { sound.accompany(last.outcome) }
+  while suggesting.shown?.next() is some(step) { take_step(step) }
+  if suggesting.shown is not none and @scene.latest is some(last) { sound.accompany(last.outcome) }
 }
 
 pub fn choose_mechanism(mechanism: Mechanism) { change(it => it.study.draft.mechanism = mechanism) }

@@ -7,6 +7,7 @@ import ./oven_panel { MoveIcon }
 import ./picture/loaves { LoafBadge }
 import ./rules/notes { Note }
 import ./rules/pieces { open_pieces }
+import ./suggesting
 import ./words
 
 pub view Notebook() {
@@ -26,7 +27,7 @@ pub view Notebook() {
   // This comes second, so that it wins if the notes change with the model. A new suggestion can
   // change the notebook's height, which would hide the last line.
   task turn_to_latest {
-    restart on @note_count, game.batch_notes.size, game.suggestion?.experiment
+    restart on @note_count, game.batch_notes.size, suggesting.shown?.experiment
 
     await next_draw()
     Window.scroll("pages", 0, 1_000_000)

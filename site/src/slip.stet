@@ -6,11 +6,12 @@ import ./oven_panel { MoveIcon }
 import ./picture/loaves { LoafBadge }
 import ./rules/experiment { Answer, Step }
 import ./rules/suggestion { Suggestion }
+import ./suggesting
 import ./words
 
 pub view Slip() {
   fn ask() {
-    game.suggest()
+    suggesting.ask()
     Window.scroll_into_view("suggestion")
   }
 
@@ -20,16 +21,16 @@ pub view Slip() {
       <button disabled={game.suspects.size == 1} on.click={ask()}>
         <Icon name={icons.flask_conical}/>"Suggest an experiment"
       </button>
-      if game.suggestion?.next() is not none {
+      if suggesting.shown?.next() is not none {
         <button class="primary" on.click={game.run_suggestion()}>
           <Icon name={icons.play}/>"Run it"
         </button>
       }
     </div>
     <p class="sr-only" role="status">
-      if game.suggestion is some(shown) { {announcement(shown)} }
+      if suggesting.shown is some(shown) { {announcement(shown)} }
     </p>
-    if game.suggestion is some(shown) {
+    if suggesting.shown is some(shown) {
       <div class="slip paper light">
         <ol class="plan" aria-label="Steps">
           for place, step in shown.experiment.steps() key place {
