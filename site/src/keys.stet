@@ -1,7 +1,8 @@
 // Playing from the keyboard.
 import widgets/shortcuts { Command }
-import ./game
+import ./controls
 import ./rules/oven { Move }
+import ./trays
 import ./words { move_name }
 
 pub type Action = play(Move) | undo
@@ -22,7 +23,7 @@ pub fn press(event: KeyEvent) {
   // Every move counts, so a key that's held a little too long mustn't make two.
   if event.repeat { return }
   match chosen {
-    :play(move) => game.play(move)
-    :undo => if game.status != :delivered { game.undo() }
+    :play(move) => controls.play(move)
+    :undo => if trays.status != :delivered { trays.undo() }
   }
 }

@@ -2,6 +2,7 @@
 import browser
 import icons { Icon }
 import ./comparison { Bookmark }
+import ./controls
 import ./game
 import ./oven_panel { MoveIcon }
 import ./picture/loaves { LoafBadge }
@@ -39,7 +40,7 @@ pub view Notebook() {
       <button
         class="small"
         disabled={game.study.current.moves.is_empty()}
-        on.click={game.start_batch()}
+        on.click={controls.start_batch()}
       >
         <Icon name={icons.rotate_ccw}/>
         "New batch"

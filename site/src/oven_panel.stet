@@ -1,8 +1,10 @@
 // The real oven, with a button for each move and a line on what just happened.
 import icons { Icon }
+import ./controls
 import ./game
 import ./picture/bakehouse { Bakehouse }
 import ./rules/oven { Move }
+import ./trays
 import ./words
 
 pub view MoveIcon(move: Move) {
@@ -16,18 +18,18 @@ pub view MoveIcon(move: Move) {
 
 pub view OvenPanel() {
   <section class="oven-panel" aria-label="The bakehouse">
-    <Bakehouse scene={game.scene} is_open={game.is_matched} on.play={game.play(value)}/>
+    <Bakehouse scene={controls.scene} is_open={game.is_matched} on.play={controls.play(value)}/>
     <p class="report" role="status">
-      match game.scene.latest {
+      match controls.scene.latest {
         some(step) => "{words.report(step.move, step.outcome)}"
-        none if game.delivery.was_just_undone => "That move is taken back."
+        none if trays.delivery.was_just_undone => "That move is taken back."
         none if game.is_matched => "The wall is down, the oven is empty, and a customer is waiting."
         none => "The oven is hot and empty. Push a loaf in at either door."
       }
     </p>
     <div class="moves">
       for move in Move.all {
-        <button disabled={game.status != :under_way} on.click={game.play(move)}>
+        <button disabled={trays.status != :under_way} on.click={controls.play(move)}>
           <MoveIcon move={move}/>{words.move_name(move)}
         </button>
       }

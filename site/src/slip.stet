@@ -1,6 +1,7 @@
 // The slip of paper with a suggested experiment. It lies under the controls, so that it can be
 // followed on a phone, and takes no room from the notes.
 import icons { Icon }
+import ./controls
 import ./game
 import ./oven_panel { MoveIcon }
 import ./picture/loaves { LoafBadge }
@@ -22,7 +23,7 @@ pub view Slip() {
         <Icon name={icons.flask_conical}/>"Suggest an experiment"
       </button>
       if suggesting.shown?.next() is not none {
-        <button class="primary" on.click={game.run_suggestion()}>
+        <button class="primary" on.click={controls.run_suggestion()}>
           <Icon name={icons.play}/>"Run it"
         </button>
       }
@@ -51,7 +52,7 @@ pub view Slip() {
 // What the oven did at the last step, once that's been taken.
 fn real_answer(shown: Suggestion) -> Answer? {
   if shown.next() is not none { return none }
-  shown.experiment.forecast.first_where(answer => answer.outcome == game.scene.latest?.outcome)
+  shown.experiment.forecast.first_where(answer => answer.outcome == controls.scene.latest?.outcome)
 }
 
 fn announcement(shown: Suggestion) -> Text {

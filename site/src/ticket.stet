@@ -1,6 +1,7 @@
 // The customer's order, and how its delivery is going.
 import icons { Icon }
 import ./address
+import ./controls
 import ./game
 import ./oven_panel { MoveIcon }
 import ./picture/loaves { LoafBadge }
@@ -8,6 +9,7 @@ import ./rules/delivery { Delivery, Hint }
 import ./rules/order { Wish }
 import ./rules/puzzles { OvenNumber, lessons }
 import ./stars { StarList }
+import ./trays
 import ./words
 
 // A loaf that may be any shade is shown on the ticket as golden.
@@ -16,11 +18,11 @@ const golden = 4
 pub view Ticket() {
   <section class="ticket paper light" aria-label="The order">
     <header>
-      if game.is_backwards {
+      if trays.in_play == :backwards {
         <p class="matched">"This one's for fun. It earns no star, and isn't saved."</p>
         // "Now backwards" and "Bake it again" go when pressed, so a screen reader goes on from
         // here.
-        <h3 tabindex="-1" autofocus={game.status != :delivered}>
+        <h3 tabindex="-1" autofocus={trays.status != :delivered}>
           "The backwards tray. "<br/>"{game.puzzle.customer} would like, in this order"
         </h3>
       } else {
@@ -29,28 +31,28 @@ pub view Ticket() {
       }
     </header>
     <ol class="wishes">
-      for place, wish in game.order.wishes key place { <WishCard place={place} wish={wish}/> }
+      for place, wish in trays.order.wishes key place { <WishCard place={place} wish={wish}/> }
     </ol>
     <Tally/>
-    if game.status == :delivered {
-      <Receipt key={game.is_backwards}/>
+    if trays.status == :delivered {
+      <Receipt key={trays.in_play}/>
     } else {
-      <Corrections key={game.is_backwards}/>
+      <Corrections key={trays.in_play}/>
     }
-    if game.is_backwards or game.status == :delivered { <OtherTray/> }
+    if trays.in_play == :backwards or trays.status == :delivered { <OtherTray/> }
     <StarList/>
   </section>
 }
 
 view WishCard(place: Int, wish: Wish) {
-  live oven = game.scene.oven
+  live oven = controls.scene.oven
   live is_met = @oven.out.get(place) is some(mark) and wish.is_met_by(mark, @oven.brownness[mark])
   live is_missed = place < @oven.out.size and not @is_met
 
   <li
     class.is-met={@is_met}
     class.is-missed={@is_missed}
-    aria-current={if place == @oven.out.size and game.status == :under_way { "step" }}
+    aria-current={if place == @oven.out.size and trays.status == :under_way { "step" }}
   >
     <LoafBadge mark={wish.mark} brownness={wish.brownness else golden}/>
     if wish.brownness is some(brownness) {
@@ -68,41 +70,41 @@ view WishCard(place: Int, wish: Wish) {
 }
 
 view Tally() {
-  live moves = game.delivery.moves(game.order)
+  live moves = trays.delivery.moves(trays.order)
 
   <p class="count">
     <strong>{@moves.size.with_noun("move", "moves")}</strong>
-    <span>"Par is {game.order.par()}"</span>
+    <span>"Par is {trays.order.par()}"</span>
   </p>
   <ol class="trail" aria-label="Your moves">
     for i, move in @moves key i {
-      <li aria-label={words.move_name(move)} class.is-over={i >= game.order.par()}>
+      <li aria-label={words.move_name(move)} class.is-over={i >= trays.order.par()}>
         <MoveIcon move={move}/>
       </li>
     }
-    for i in @moves.size..game.order.par() { <li class="to-come" aria-hidden="true"></li> }
+    for i in @moves.size..trays.order.par() { <li class="to-come" aria-hidden="true"></li> }
   </ol>
 }
 
 view Corrections() {
-  live delivery = game.delivery
-  live has_begun = not @delivery.moves(game.order).is_empty()
+  live delivery = trays.delivery
+  live has_begun = not @delivery.moves(trays.order).is_empty()
 
   // The hint itself isn't kept, since another tab may change the delivery at any time.
   var asked_about: Delivery? = none
-  live hint = if @asked_about == @delivery { @delivery.hint(game.order) } else { none }
+  live hint = if @asked_about == @delivery { @delivery.hint(trays.order) } else { none }
 
   fn ask_for_hint() {
-    game.record_hint()
-    @asked_about = game.delivery
+    trays.record_hint()
+    @asked_about = trays.delivery
   }
 
-  <p class="advice" class.is-spoiled={game.status == :spoiled} role="status">{advice(@hint)}</p>
+  <p class="advice" class.is-spoiled={trays.status == :spoiled} role="status">{advice(@hint)}</p>
   <div class="buttons">
-    <button disabled={not @has_begun} on.click={game.undo()}>
+    <button disabled={not @has_begun} on.click={trays.undo()}>
       <Icon name={icons.undo_2}/>"Undo"
     </button>
-    <button disabled={not @has_begun and not @delivery.had_hint} on.click={game.restart_delivery()}>
+    <button disabled={not @has_begun and not @delivery.had_hint} on.click={trays.start_over()}>
       <Icon name={icons.rotate_ccw}/>"Start over"
     </button>
     <button on.click={ask_for_hint()}><Icon name={icons.lightbulb}/>"Hint"</button>
@@ -113,8 +115,8 @@ fn advice(hint: Hint?) -> Text {
   match hint {
     some(:next(move)) => "The baker's next move: {words.move_name(move).lower_ascii()}."
     some(:go_back(count)) => "It can't be done from here. Undo {count.with_noun("move", "moves")}."
-    none if game.status == :spoiled => complaint()
-    none if game.order.wishes.any(wish => wish.brownness is not none) =>
+    none if trays.status == :spoiled => complaint()
+    none if trays.order.wishes.any(wish => wish.brownness is not none) =>
       "A loaf's tag is its brownness now. The pull that brings it out adds one more."
     none => "The dough goes in alphabetically, so the oven has to do the shuffling."
   }
@@ -122,9 +124,9 @@ fn advice(hint: Hint?) -> Text {
 
 // A delivery stops at its first wrong loaf, so that's the last one out.
 fn complaint() -> Text {
-  oven = game.scene.oven
+  oven = controls.scene.oven
   mark = oven.out.last() else panic("only a loaf that's out can spoil a tray")
-  wish = game.order.wishes[oven.out.size - 1]
+  wish = trays.order.wishes[oven.out.size - 1]
   if mark == wish.mark and wish.brownness is some(wanted) {
     return "Loaf {words.letter(mark)} has brownness {oven.brownness[mark]}, and it had to be {wanted}. Undo, or start over."
   }
@@ -133,8 +135,8 @@ fn complaint() -> Text {
 }
 
 fn praise() -> Text {
-  if game.is_backwards {
-    over = game.delivery.moves(game.order).size - game.order.par()
+  if trays.in_play == :backwards {
+    over = trays.delivery.moves(trays.order).size - trays.order.par()
     if over > 0 {
       return "Delivered backwards, {over.with_noun("move", "moves")} over par."
     }
@@ -148,7 +150,7 @@ fn praise() -> Text {
 view Receipt() {
   <p class="advice is-delivered" role="status">{praise()}</p>
   <div class="buttons">
-    <button on.click={game.restart_delivery()}>
+    <button on.click={trays.start_over()}>
       <Icon name={icons.rotate_ccw}/>"Bake it again"
     </button>
     if OvenNumber.of(address.number + 1) is some(next) {
@@ -162,14 +164,14 @@ view Receipt() {
 // The way from the first order's receipt to the backwards tray, and back.
 view OtherTray() {
   <div class="buttons">
-    if game.is_backwards {
-      <button on.click={game.end_backwards()}>
+    if trays.in_play == :backwards {
+      <button on.click={trays.end_backwards()}>
         <Icon name={icons.receipt_text}/>"Back to the first order"
       </button>
-    } else if game.backwards_order is none {
+    } else if trays.backwards_order is none {
       <p class="one-way">"This oven can't bring these loaves out backwards."</p>
     } else {
-      <button on.click={game.begin_backwards()}>
+      <button on.click={trays.begin_backwards()}>
         <Icon name={icons.arrow_left_right}/>"Now backwards"
       </button>
     }
