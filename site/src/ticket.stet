@@ -15,33 +15,78 @@ import ./words
 // A loaf that may be any shade is shown on the ticket as golden.
 const golden = 4
 
+// The cards and the tally stay in place when the trays are swapped, so that nothing arrives twice.
+// Each tray has its own heading and its own foot, so a hint can't carry over to the other.
 pub view Ticket() {
   <section class="ticket paper light" aria-label="The order">
     <header>
-      if trays.in_play == :backwards {
-        <p class="matched">"This one's for fun. It earns no star, and isn't saved."</p>
-        // "Now backwards" and "Bake it again" go when pressed, so a screen reader goes on from
-        // here.
-        <h3 tabindex="-1" autofocus={trays.status != :delivered}>
-          "The backwards tray. "<br/>"{game.puzzle.customer} would like, in this order"
-        </h3>
-      } else {
-        <p class="matched">"That's the oven! Now put it to work."</p>
-        <h3>"{game.puzzle.customer} would like, in this order"</h3>
+      match trays.in_play {
+        :first => <FirstHeading/>
+        :backwards => <BackwardsHeading/>
       }
     </header>
     <ol class="wishes">
       for place, wish in trays.order.wishes key place { <WishCard place={place} wish={wish}/> }
     </ol>
     <Tally/>
-    if trays.status == :delivered {
-      <Receipt key={trays.in_play}/>
-    } else {
-      <Corrections key={trays.in_play}/>
+    match trays.in_play {
+      :first => <FirstFoot/>
+      :backwards => <BackwardsFoot/>
     }
-    if trays.in_play == :backwards or trays.status == :delivered { <OtherTray/> }
     <StarList/>
   </section>
+}
+
+view FirstHeading() {
+  <p class="matched">"That's the oven! Now put it to work."</p>
+  <h3>"{game.puzzle.customer} would like, in this order"</h3>
+}
+
+view FirstFoot() {
+  if trays.status != :delivered {
+    <Corrections/>
+  } else {
+    is_last_lesson = address.number == lessons.size
+    <Receipt
+      praise={if is_last_lesson { "You're a master baker!" } else { "Delivered, still warm!" }}
+    />
+    <div class="buttons">
+      if trays.backwards_order is none {
+        <p class="one-way">"This oven can't bring these loaves out backwards."</p>
+      } else {
+        <button on.click={trays.begin_backwards()}>
+          <Icon name={icons.arrow_left_right}/>"Now backwards"
+        </button>
+      }
+    </div>
+  }
+}
+
+view BackwardsHeading() {
+  <p class="matched">"This one's for fun. It earns no star, and isn't saved."</p>
+
+  // "Now backwards" and "Bake it again" go when pressed, so a screen reader goes on from here.
+  <h3 tabindex="-1" autofocus={trays.status != :delivered}>
+    "The backwards tray. "<br/>"{game.puzzle.customer} would like, in this order"
+  </h3>
+}
+
+view BackwardsFoot() {
+  if trays.status != :delivered { <Corrections/> } else { <Receipt praise={backwards_praise()}/> }
+  <div class="buttons">
+    <button on.click={trays.end_backwards()}>
+      <Icon name={icons.receipt_text}/>"Back to the first order"
+    </button>
+  </div>
+}
+
+fn backwards_praise() -> Text {
+  over = trays.delivery.moves(trays.order).size - trays.order.par()
+  if over > 0 {
+    return "Delivered backwards, {over.with_noun("move", "moves")} over par."
+  }
+
+  "Delivered backwards, in par!"
 }
 
 view WishCard(place: Int, wish: Wish) {
@@ -134,21 +179,8 @@ fn complaint() -> Text {
   "That was loaf {words.letter(mark)}, and {words.letter(wish.mark)} had to be next. Undo, or start over."
 }
 
-fn praise() -> Text {
-  if trays.in_play == :backwards {
-    over = trays.delivery.moves(trays.order).size - trays.order.par()
-    if over > 0 {
-      return "Delivered backwards, {over.with_noun("move", "moves")} over par."
-    }
-
-    return "Delivered backwards, in par!"
-  }
-
-  if address.number == lessons.size { "You're a master baker!" } else { "Delivered, still warm!" }
-}
-
-view Receipt() {
-  <p class="advice is-delivered" role="status">{praise()}</p>
+view Receipt(praise: Str) {
+  <p class="advice is-delivered" role="status">{praise}</p>
   <div class="buttons">
     <button on.click={trays.start_over()}>
       <Icon name={icons.rotate_ccw}/>"Bake it again"
@@ -157,23 +189,6 @@ view Receipt() {
       <a class="button primary" href="?oven={next}" autofocus>
         "Next oven"<Icon name={icons.arrow_right}/>
       </a>
-    }
-  </div>
-}
-
-// The way from the first order's receipt to the backwards tray, and back.
-view OtherTray() {
-  <div class="buttons">
-    if trays.in_play == :backwards {
-      <button on.click={trays.end_backwards()}>
-        <Icon name={icons.receipt_text}/>"Back to the first order"
-      </button>
-    } else if trays.backwards_order is none {
-      <p class="one-way">"This oven can't bring these loaves out backwards."</p>
-    } else {
-      <button on.click={trays.begin_backwards()}>
-        <Icon name={icons.arrow_left_right}/>"Now backwards"
-      </button>
     }
   </div>
 }
