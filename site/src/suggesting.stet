@@ -16,5 +16,5 @@ pub fn ask() {
 // Call this just before the step goes in the notes. Any step but the next takes the suggestion
 // down.
 pub fn tick_off(step: Step) {
-  if @shown?.after(step) is some(ticked) { @asked.keep(ticked) } else { @asked.end() }
+  if @shown?.after(step, game.study) is some(ticked) { @asked.keep(ticked) } else { @asked.end() }
 }
