@@ -5,7 +5,7 @@ import ./comparison { Bookmark }
 import ./controls
 import ./game
 import ./oven_panel { MoveIcon }
-import ./picture/loaves { LoafBadge }
+import ./picture/loaves { OutcomeBadge }
 import ./rules/notes { Note }
 import ./rules/pieces { open_pieces }
 import ./suggesting
@@ -96,11 +96,7 @@ view Line(note: Note, number: Int?, bookmark: Bookmark) {
       if number is some(counted) { "{counted}" } else { "–" }
     </span>
     <MoveIcon move={note.move}/>
-    match note.outcome {
-      :loaded(mark) | :refused(mark) => <LoafBadge mark={mark} brownness={0}/>
-      :pulled(mark, brownness) => <LoafBadge mark={mark} brownness={brownness}/>
-      else => {}
-    }
+    <OutcomeBadge outcome={note.outcome}/>
     <span class="jotting">{words.jotting(note.move, note.outcome)}</span>
     if bookmark.count <= comparison.agreed_count(bookmark.batch) {
       <span class="agrees" role="img" aria-label="Your model agrees">

@@ -21,7 +21,7 @@ pub view OvenPanel() {
     <Bakehouse scene={controls.scene} is_open={game.is_matched} on.play={controls.play(value)}/>
     <p class="report" role="status">
       match controls.scene.latest {
-        some(step) => "{words.report(step.move, step.outcome)}"
+        some(attempt) => "{words.report(attempt.move, attempt.outcome)}"
         none if trays.delivery.was_just_undone => "That move is taken back."
         none if game.is_matched => "The wall is down, the oven is empty, and a customer is waiting."
         none => "The oven is hot and empty. Push a loaf in at either door."

@@ -4,7 +4,7 @@ import icons { Icon }
 import ./controls
 import ./game
 import ./oven_panel { MoveIcon }
-import ./picture/loaves { LoafBadge }
+import ./picture/loaves { OutcomeBadge }
 import ./rules/experiment { Answer, Step }
 import ./rules/suggestion { Suggestion }
 import ./suggesting
@@ -80,11 +80,7 @@ view PlannedStep(step: Step, is_taken: Bool, is_next: Bool) {
 view Forecast(answer: Answer, is_real: Bool) {
   <li class.is-real={is_real}>
     <span class="picture" aria-hidden="true">
-      match answer.outcome {
-        :loaded(mark) | :refused(mark) => <LoafBadge mark={mark} brownness={0}/>
-        :pulled(mark, brownness) => <LoafBadge mark={mark} brownness={brownness}/>
-        else => {}
-      }
+      <OutcomeBadge outcome={answer.outcome}/>
     </span>
     <span class="answer">{words.answer(answer.outcome)}</span>
     if is_real {

@@ -13,8 +13,7 @@ pub fn ask() {
   @asked.keep(Suggestion(found, game.study))
 }
 
-// Call this just before the step goes in the notes. Any step but the next takes the suggestion
-// down.
+// Call this just before the step goes in the notes. Any but the next takes the suggestion down.
 pub fn tick_off(step: Step) {
   if @shown?.after(step, game.study) is some(ticked) { @asked.keep(ticked) } else { @asked.end() }
 }

@@ -13,8 +13,8 @@ import ./works { Works }
 type Motion = still | worked | balked
 
 fn motion(scene: Scene, move: Move) -> Motion {
-  step = scene.latest else return :still
-  if step.move != move { :still } else if step.outcome.is_move() { :worked } else { :balked }
+  attempt = scene.latest else return :still
+  if attempt.move != move { :still } else if attempt.outcome.is_move() { :worked } else { :balked }
 }
 
 pub view Bakehouse(scene: Scene, is_open: Bool, on.play: Move) {

@@ -6,21 +6,22 @@ import ./floor_plan { Point }
 
 part proofs/flights
 
-pub data Step { move: Move, outcome: Outcome, before: Oven }
+// One press of a control, whether or not it counted as a move, and the oven that it was tried on.
+pub data Attempt { move: Move, outcome: Outcome, before: Oven }
 
-pub spec fn Step.leads_to(self, oven: Oven) -> Bool {
+pub spec fn Attempt.leads_to(self, oven: Oven) -> Bool {
   @before.state().shows(@move, @outcome) and oven.state() == @before.state().after(@move)
 }
 
 // An oven, and how it came to be as it is. `beat` changes with each attempt, even a repeated one.
-pub data Scene { oven: Oven, latest: Step? = none, beat: Int = 0 }
+pub data Scene { oven: Oven, latest: Attempt? = none, beat: Int = 0 }
 
 pub fn Scene.new(take oven: Oven, attempts: [Move]) -> Scene {
   claim result.oven.state() == (old oven).state().after_all(attempts)
   claim result.latest?.move == attempts.last()
-  claim if result.latest is some(step) {
-    step.leads_to(result.oven)
-      and step.before.state() == (old oven).state().after_all(attempts[..attempts.size - 1])
+  claim if result.latest is some(attempt) {
+    attempt.leads_to(result.oven)
+      and attempt.before.state() == (old oven).state().after_all(attempts[..attempts.size - 1])
   }
 
   move = attempts.last() else return Scene { oven }
@@ -32,7 +33,7 @@ pub fn Scene.new(take oven: Oven, attempts: [Move]) -> Scene {
 
   before = copy oven
   outcome = oven.play(move)
-  Scene { oven, latest: Step { move, outcome, before }, beat: attempts.size }
+  Scene { oven, latest: Attempt { move, outcome, before }, beat: attempts.size }
 }
 
 // The real oven shows its outside, and its inside once the wall is down. A model is all inside.
@@ -124,7 +125,7 @@ pub data Flight { key mark: Mark, brownness: Int, place: Place, route: [Point; 4
 
 fn Scene.flight(self, sight: Sight, mark: Mark) -> Flight? {
   to = place_of(@oven, mark)
-  from = if @latest is some(step) { place_of(step.before, mark) } else { to }
+  from = if @latest is some(attempt) { place_of(attempt.before, mark) } else { to }
   fade: Fade = match (sight.shows(from), sight.shows(to)) {
     (true, true) => :steady
     (false, true) => :appears
@@ -133,7 +134,9 @@ fn Scene.flight(self, sight: Sight, mark: Mark) -> Flight? {
   }
 
   var points = route(sight, @oven, from, to)
-  if @latest is some(step) and step.outcome == :refused(mark) and door(step.move) is some(bay) {
+  if @latest is some(attempt)
+      and attempt.outcome == :refused(mark)
+      and door(attempt.move) is some(bay) {
     bump = points[0].toward(floor_plan.door_center(bay), 0.7)
     (points[1], points[2]) = (bump, bump)
   }

@@ -1,5 +1,6 @@
 // Loaves, at rest and on the move.
 import ../rules/compartment { Mark }
+import ../rules/oven { Outcome }
 import ../words { letter }
 import ./flights { Flight, Scene, Sight }
 
@@ -27,6 +28,15 @@ pub view LoafBadge(mark: Mark, brownness: Int) {
   <svg class="badge-of-loaf" viewBox="-23 -16 46 31" role="img" aria-label="Loaf {letter(mark)}">
     <Loaf mark={mark} brownness={brownness}/>
   </svg>
+}
+
+// The loaf that went in, was refused or came out, if the outcome has one.
+pub view OutcomeBadge(outcome: Outcome) {
+  match outcome {
+    :loaded(mark) | :refused(mark) => <LoafBadge mark={mark} brownness={0}/>
+    :pulled(mark, brownness) => <LoafBadge mark={mark} brownness={brownness}/>
+    else => {}
+  }
 }
 
 pub view Loaves(scene: Scene, sight: Sight) {

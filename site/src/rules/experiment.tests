@@ -60,8 +60,8 @@ test "a new batch wins a tie on steps if it splits the suspects more evenly" {
     == trying("LLLL", [(:loaded(3), 3), (:refused(3), 3)], starts_batch: true)
 }
 
-// The rest is a slow model, written from the ticket. It tries every list of steps, a length at a
-// time, and runs each suspect from the start of the batch.
+// The rest is a slow model, written from the rules in README.md. It tries every list of steps, a
+// length at a time, and runs each suspect from the start of the batch.
 
 fn answers_to(steps: [Step], suspect: Blueprint, made: [Move]) -> List<Outcome> {
   presses = steps.filter_map(step => if step is :press(move) { some(move) } else { none })

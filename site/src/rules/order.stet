@@ -118,7 +118,8 @@ pub fn Order.backwards(self) -> Order? {
   Order { blueprint: @blueprint, wishes, recipe }
 }
 
-// The number of moves in the best recipe that's known.
+// The number of moves in the recipe. For every order that's played, that's the fewest possible:
+// `puzzles.order_for` and `backwards` both claim `has_least_par`.
 pub fn Order.par(self) -> Int { @recipe.size }
 
 // The recipe fills the order in par, and no sequence of moves does so in fewer.

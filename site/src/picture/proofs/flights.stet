@@ -44,10 +44,10 @@ spec fn look_alike(one: Place, other: Place) -> Bool {
   one == other or (one is :inside(_, _) and other is :inside(_, _))
 }
 
-proof fn enters_by_the_door(step: Step, oven: Oven, mark: Mark, bay: Bay, position: Int) {
-  require step.leads_to(oven), mark >= step.before.loaded()
+proof fn enters_by_the_door(attempt: Attempt, oven: Oven, mark: Mark, bay: Bay, position: Int) {
+  require attempt.leads_to(oven), mark >= attempt.before.loaded()
   require oven.compartment(bay).loaves.get(position) == mark
-  claim door(step.move) == bay
+  claim door(attempt.move) == bay
 
   prove oven.compartment(bay).loaves.count_of(mark) > 0 and mark < oven.loaded()
 }
