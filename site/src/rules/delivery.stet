@@ -2,7 +2,7 @@
 import ./order { Order, fills, follows, is_filled, is_on_track, is_out_of_reach, needs_at_least }
 import ./oven { Move }
 import ./rulebook { State, moves_stay_allowed }
-import ./solver
+import ./solver { Recovery }
 
 pub data Delivery {
   // This includes those that the oven turned down, which aren't counted as moves.
@@ -113,7 +113,7 @@ pub fn Delivery.hint(self, order: Order) -> Hint? {
   }
 
   prove now.after_all([]) == now  // So the shortest way from a filled order has no first move.
-  (undone, way) = solver.nearest_way(order.after([]), @moves(order), order.wishes)
+  Recovery { undone, way } = solver.nearest_way(order.after([]), @moves(order), order.wishes)
     else panic("an order can always be filled from the start")
   if undone == 0 { :next(try way.first()) } else { :go_back(undone) }
 }

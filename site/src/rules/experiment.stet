@@ -3,9 +3,10 @@
 import ./blueprint { Blueprint }
 import ./notes { Note, batch_size, explains, explains_all, observe, state_after, suspects_among }
 import ./oven { Move, Outcome, Oven, replay }
-import ./rulebook { State }
+import ./rulebook { State, in_two_parts }
 
 part proofs/experiment
+part proofs/forecast
 
 // Something that the last step could do, and how many suspects would do it.
 pub data Answer { outcome: Outcome, count: Int }

@@ -164,6 +164,11 @@ spec fn State.holding(self, bay: Bay, loaves: [Mark]) -> State {
   }
 }
 
+// Moves have the same effect whether they're made all at once, or some first and then the rest.
+pub proof fn in_two_parts(start: State, first: [Move], second: [Move]) {
+  claim start.after_all(first + second) == start.after_all(first).after_all(second)
+}
+
 // Of attempts that were all moves, the first few are all moves too.
 pub proof fn moves_stay_allowed(start: State, attempts: [Move], count: Int) {
   spec moves = start.allowed(attempts)

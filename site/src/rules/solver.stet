@@ -2,7 +2,7 @@
 import ./compartment { Mark }
 import ./order { Wish, fills, follows, is_filled, is_on_track, is_out_of_reach, needs_at_least }
 import ./oven { Move, Oven }
-import ./rulebook { State }
+import ./rulebook { State, in_two_parts }
 
 part proofs/solver
 
@@ -46,17 +46,20 @@ pub fn shortest_way(start: Oven, wishes: [Wish]) -> List<Move>? {
   search(start, wishes, edit seen)
 }
 
-// Takes back as few of the moves as it must. Returns how many, and a shortest way from there.
-pub fn nearest_way(start: Oven, moves: [Move], wishes: [Wish]) -> (Int, List<Move>)? {
+// How many moves have to be taken back, and a shortest way to fill the order from there.
+pub data Recovery { undone: Int, way: List<Move> }
+
+// Takes back as few of the moves as it must.
+pub fn nearest_way(start: Oven, moves: [Move], wishes: [Wish]) -> Recovery? {
   spec from = start.state()
-  claim if result is some((undone, way)) {
+  claim if result is some(Recovery { undone, way }) {
     there = from.after_all(moves[..moves.size - undone])
     0 <= undone <= moves.size
       and fills(there.after_all(way), wishes)
       and needs_at_least(there, wishes, way.size)
   }
 
-  claim every fewer in 0..(result?.0 else moves.size + 1) {
+  claim every fewer in 0..(result?.undone else moves.size + 1) {
     is_out_of_reach(from.after_all(moves[..moves.size - fewer]), wishes)
   }
 
@@ -79,7 +82,7 @@ pub fn nearest_way(start: Oven, moves: [Move], wishes: [Wish]) -> (Int, List<Mov
     invariant every known in seen { is_dead_end(known, from, wishes) }
 
     way = search(ovens[moves.size - undone], wishes, edit seen) else continue
-    return (undone, way)
+    return Recovery { undone, way }
   }
 
   none

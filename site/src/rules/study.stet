@@ -40,10 +40,15 @@ pub fn Study.notes(self, truth: Blueprint) -> List<List<Note>> {
 }
 
 // Whatever the player tries, the notes never rule out the oven that's really there.
-pub fn truth_is_counted(study: Study, truth: Blueprint, candidates: [Blueprint]) -> Bool {
+pub fn truth_is_counted(
+  study: Study,
+  truth: Blueprint,
+  candidates: [Blueprint],
+) -> ProofOnly<Bool> {
   claim result
 
-  not candidates.has(truth) or suspects_among(candidates, study.notes(truth)).has(truth)
+  suspects = suspects_among(candidates, study.notes(truth))
+  proof_only(not candidates.has(truth) or suspects.has(truth))
 }
 
 // Rakes out the oven, so that the next move finds it as it was at first.

@@ -87,12 +87,6 @@ proof fn ruin_is_final(state: State, wishes: [Wish]) {
   }
 }
 
-proof fn first_move_splits_off(state: State, move: Move, rest: [Move]) {
-  claim state.after_all([move] + rest) == state.after(move).after_all(rest)
-
-  if rest.size > 0 { first_move_splits_off(state, move, rest[..rest.size - 1]) }
-}
-
 proof fn likeness_lasts(a: State, b: State, move: Move, wishes: [Wish]) {
   require are_alike(a, b, wishes)
   claim are_alike(a.after(move), b.after(move), wishes)
@@ -250,7 +244,7 @@ proof fn falls_short(found: [Visit], start: State, depth: Int, moves: [Move], wi
       is some(visit) {
     likeness_outlasts(visit.state, start, moves, wishes)
     if moves.first() is some(move) {
-      first_move_splits_off(visit.state, move, moves[1..])
+      in_two_parts(visit.state, [move], moves[1..])
       falls_short(found, visit.state.after(move), visit.depth + 1, moves[1..], wishes)
     }
   }
